@@ -1,0 +1,114 @@
+// One message, and its bytes in a mailbox:
+//
+//     From mailroom Mon Mar  1 09:00:00 2027
+//     X-Mailroom: CHECKSUM BODY-SIZE NUMBER TIME notice P-17
+//     Date: Mon, 01 Mar 2027 09:00:00 GMT
+//     From: mailroom
+//     Subject: Parcel P-17 has arrived
+//
+//     The quoted body, and then an empty line.
+//
+// The checksum covers every byte but its own. Date, From and Subject are only for mail programs.
+import crc
+import time
+import zone
+import ./quoting
+
+pub type Parcel = Text
+  where not it.is_empty() and it.bytes.all(byte => '!' <= byte <= '~'),
+    "must be ASCII letters, digits or punctuation"
+
+pub type Event = notice(Parcel) | reminder(Parcel) | collected(Parcel)
+
+// Numbers rise through a mailbox. Unlike offsets, they don't change when it's compacted.
+pub data Header { number: Size, sent: Moment, event: Event }
+
+pub type Message { pub readonly header: Header, pub readonly bytes: [u8], quoted_body: [u8] }
+
+const field_name = "X-Mailroom: "
+const checksum_digits = 8
+
+pub fn Event.subject(self) -> Text {
+  match self {
+    :notice(parcel) => "Parcel {parcel} has arrived"
+    :reminder(parcel) => "Parcel {parcel} is still waiting"
+    :collected(parcel) => "Parcel {parcel} was collected"
+  }
+}
+
+fn Event.words(self) -> Text {
+  match self {
+    :notice(parcel) => "notice {parcel}"
+    :reminder(parcel) => "reminder {parcel}"
+    :collected(parcel) => "collected {parcel}"
+  }
+}
+
+fn parse_event(words: [u8]) -> Event? {
+  (kind, rest) = (try words.utf8()).cut(' ')
+  parcel = try Parcel.of(try rest)
+  match kind {
+    "notice" => :notice(parcel)
+    "reminder" => :reminder(parcel)
+    "collected" => :collected(parcel)
+    else => none
+  }
+}
+
+pub fn Message.body(self) -> List<u8> { quoting.unquote(@quoted_body) }
+
+// What follows a body, so that the message ends in an empty line.
+fn ending(body: [u8]) -> Str {
+  if body.is_empty() or body.ends_with("\n") { "\n" } else { "\n\n" }
+}
+
+fn checksum(before: [u8], after: [u8]) -> Text {
+  crc.crc32c(crc.crc32c(0, before), after).hex(checksum_digits)
+}
+
+pub fn encode(header: Header, body: [u8]) -> List<u8> {
+  Header { number, sent, event } = header
+  quoted_body = quoting.quote(body)
+  before = "From mailroom {zone.format("%a %b %e %T %Y", sent)}\n{field_name}"
+  after = concat([
+    " {quoted_body.size} {number} {time.format(sent)} {event.words()}\n",
+    "Date: {time.format_http(sent)}\n",
+    "From: mailroom\n",
+    "Subject: {event.subject()}\n\n",
+    quoted_body,
+    ending(quoted_body),
+  ])
+
+  concat([before, checksum(before, after), after])
+}
+
+// Returns the message that `text` begins with, or none if it doesn't begin with an intact one.
+pub fn decode(text: [u8]) -> Message? {
+  field_at = (try text.find('\n')) + 1
+  field = try text[field_at..].cut('\n').0.strip_prefix(field_name)
+  (stated_checksum, some(after_checksum)) = field.cut(' ') else return none
+  (body_size, some(header)) = after_checksum.cut(' ') else return none
+
+  body_at = (try text.find_bytes("\n\n")) + 2
+  body_end = body_at + try parse_size(body_size)
+  quoted_body = try text.slice(body_at, body_end)
+  bytes = try text.slice(0, body_end + ending(quoted_body).size)
+
+  checksum_at = field_at + field_name.size
+  after = try bytes.slice(checksum_at + checksum_digits, bytes.size)
+  if stated_checksum != checksum(bytes[..checksum_at], after).bytes { return none }
+
+  Message { header: try parse_header(header), bytes, quoted_body }
+}
+
+fn parse_header(words: [u8]) -> Header? {
+  (number, some(after_number)) = words.cut(' ') else return none
+  (sent, some(event)) = after_number.cut(' ') else return none
+  Header {
+    number: try parse_size(number),
+    sent: try time.parse(sent),
+    event: try parse_event(event),
+  }
+}
+
+pub fn parse_size(digits: [u8]) -> Size? { Size.of(try digits.parse_digits(10)) }

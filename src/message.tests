@@ -1,0 +1,52 @@
+fn sample_header() -> Header {
+  Header { number: 7, sent: Moment.from_seconds(1_803_891_600), event: :notice("P-17") }
+}
+
+fn sample() -> List<u8> { encode(sample_header(), "Shelf 4\nFrom Acme Ltd\n") }
+
+test "the stored form of a message" {
+  expect sample().utf8() == """
+    From mailroom Mon Mar  1 09:00:00 2027
+    X-Mailroom: 8c46eb2e 23 7 2027-03-01T09:00:00.000Z notice P-17
+    Date: Mon, 01 Mar 2027 09:00:00 GMT
+    From: mailroom
+    Subject: Parcel P-17 has arrived
+
+    Shelf 4
+    >From Acme Ltd
+
+
+    """
+}
+
+test "a message reads back exactly, whatever follows it" (
+  number: Size,
+  event: Event,
+  body: List<u8>,
+  rest: List<u8>,
+) {
+  header = Header { ..sample_header(), number, event }
+  bytes = encode(header, body)
+  text = bytes + rest
+  expect decode(text) is some(found)
+    and found.header == header
+    and found.body() == body
+    and found.bytes == bytes
+}
+
+test "a message that's cut short is refused" {
+  bytes = sample()
+  for size in 0..bytes.size { expect decode(bytes[..size]) is none }
+}
+
+test "a message with any one byte changed is refused" {
+  var bytes = sample()
+  for at, original in sample() {
+    for value in 0..256 {
+      bytes[at] = u8(value)
+      expect (decode(bytes) is none) == (value != original)
+    }
+
+    bytes[at] = original
+  }
+}
