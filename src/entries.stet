@@ -71,3 +71,10 @@ pub fn find_last(file: io.File, end: Size, is_wanted: fn(Header) -> Bool) -> Fou
     window *= 2
   }
 }
+
+// What to write at `end` so that a separator can follow. A crash may have left half a line there.
+pub fn missing_line_break(file: io.File, end: Size) -> Text {
+  if end == 0 { return "" }
+  last_byte = file.read_exact(end - 1, 1) else fail file.error(:changed)
+  if last_byte[0] == '\n' { "" } else { "\n" }
+}

@@ -25,6 +25,8 @@ pub data Header { number: Size, sent: Moment, event: Event }
 
 pub type Message { pub readonly header: Header, pub readonly bytes: [u8], quoted_body: [u8] }
 
+pub const min_bytes = 150  // No message is shorter.
+
 const field_name = "X-Mailroom: "
 const checksum_digits = 8
 

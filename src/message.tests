@@ -27,6 +27,8 @@ test "a message reads back exactly, whatever follows it" (
 ) {
   header = Header { ..sample_header(), number, event }
   bytes = encode(header, body)
+  expect bytes.size >= min_bytes
+
   text = bytes + rest
   expect decode(text) is some(found)
     and found.header == header

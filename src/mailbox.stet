@@ -1,0 +1,23 @@
+// A department's mailbox, in the mailroom's folder.
+//
+// A mailbox file is only appended to, by a writer that holds its exclusive flock.
+import io
+
+// The name of a department or a reader. It becomes part of a file's name.
+pub type Name = Text where is_name(it), "must be one word with no slash, and not begin with a dot"
+
+// Paths are relative to `room`, which follows no links, since others may be able to write there.
+// `wait` is how long to wait for each lock.
+pub data Mailbox { room: io.Folder, department: Name, wait: Duration }
+
+fn is_name(text: Str) -> Bool {
+  not text.is_empty()
+    and not text.starts_with(".")
+    and not text.chars.any(char => char == '/' or char.is_space() or char.is_unsafe_to_print())
+}
+
+pub fn Mailbox.path(self) -> Text { "{@department}.mbox" }
+
+// Waits for the right to append, and keeps it until the result is dropped. If the file is replaced
+// during the wait, the appender lets go of the old one, and waits for the one that has the name.
+pub fn Mailbox.take_turn(self) -> io.Appender { @room.open_appender(@path(), wait: @wait) }

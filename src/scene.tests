@@ -1,0 +1,28 @@
+// Helpers for tests that run the real main on a simulated machine.
+import extra/mbox
+import server/scenarios { CommandResult, read_file_bytes, run_command, write_file }
+import ./main as mailroom
+
+pub fn with_mailroom(scene: fn()) { scenarios.run(mailroom.main, autostart: false, scene) }
+
+// Runs a command that has to succeed, and returns what it printed.
+pub fn output_of(arguments: Str, input: [u8] = []) -> Text {
+  outcome = run_command(arguments, input)
+  expect outcome == CommandResult { ..outcome, exit_code: 0 }
+  outcome.stdout
+}
+
+pub fn stored(path: Str = "sales.mbox") -> List<u8> {
+  read_file_bytes(path) else panic("the file is missing")
+}
+
+pub fn append_raw(text: [u8]) { write_file("sales.mbox", stored() + text) }
+
+// The subjects in a file, according to an mbox reader that isn't ours.
+pub fn subjects(path: Str = "sales.mbox") -> List<Text> {
+  messages = mbox.parse(stored(path)) catch _ { panic("it isn't an mbox file") }
+  messages.filter_map(found => {
+    subject = try found.bytes.cut_bytes("\nSubject: Parcel ").1
+    subject.cut('\n').0.utf8_lossy()
+  })
+}
