@@ -3,10 +3,48 @@ import io
 import ./entries
 import ./mailbox { Mailbox }
 import ./message { Event, Header, Parcel }
+import ./shelf { Shelf }
+
+pub data NotWaiting { parcel: Parcel }
 
 // Reads only the end of the mailbox, so it's as quick for a long one as for a short one.
 pub fn deliver(box: Mailbox, parcel: Parcel, body: [u8]) -> Header {
   append(box.take_turn(), :notice(parcel), body)
+}
+
+pub fn remind(box: Mailbox, parcel: Parcel, body: [u8]) -> Header {
+  append(turn_for_waiting(box, parcel), :reminder(parcel), body)
+}
+
+pub fn collect(box: Mailbox, parcel: Parcel) -> Header {
+  append(turn_for_waiting(box, parcel), :collected(parcel), "")
+}
+
+// Returns a turn during which the parcel is waiting. It reads the mailbox before it takes the lock,
+// and under the lock only what has arrived since.
+fn turn_for_waiting(box: Mailbox, parcel: Parcel) -> io.Appender {
+  loop {
+    snapshot = box.snapshot()
+    var shelf = Shelf.new()
+    record_parcel(edit shelf, parcel, snapshot.file, 0, snapshot.size)
+
+    turn = box.take_turn()
+
+    // If the file has been replaced, the snapshot's offsets mean nothing in the new one.
+    if not turn.file.stat().is_same_file(snapshot.file.stat()) { continue }
+
+    record_parcel(edit shelf, parcel, turn.file, snapshot.size, turn.size)
+    if not shelf.parcels.has(parcel) { fail NotWaiting { parcel } }
+    return turn
+  }
+}
+
+fn record_parcel(edit shelf: Shelf, parcel: Parcel, file: io.File, from: Size, to: Size) {
+  entries.scan(file, from, to, (at, entry) => {
+    if entry is :intact(found) and found.header.event.is_about(parcel) {
+      shelf.record(at, found.header.event, found.header.sent)
+    }
+  })
 }
 
 fn append(take turn: io.Appender, event: Event, body: [u8]) -> Header {

@@ -1,6 +1,6 @@
 import tasks
-import server/scenarios { power_loss, run_command, write_file }
-import ./scene { append_raw, output_of, stored, subjects, with_mailroom }
+import server/scenarios { CommandResult, power_loss, run_command, write_file }
+import ./scene { append_raw, output_of, run_all, stored, subjects, with_mailroom }
 
 test "notices are numbered in each department" with scenarios {
   with_mailroom(() => {
@@ -45,5 +45,37 @@ test "whatever fails, an acknowledged notice is kept" with scenarios {
     power_loss()
     expect stored().starts_with(before) and stored().ends_with("third body\n\n")
     expect outcome.exit_code != 0 or stored().contains("second body\n\n")
+  })
+}
+
+test "only a waiting parcel gets a reminder or a mark" with scenarios {
+  refused = CommandResult { exit_code: 3, stderr: "mailroom: parcel A isn't waiting\n" }
+  with_mailroom(() => {
+    _ = output_of("deliver sales AB")
+    expect run_command("collect sales A") == refused
+    _ = output_of("deliver sales A")
+    expect output_of("remind sales A") == "#3 Parcel A is still waiting\n"
+    expect output_of("collect sales A") == "#4 Parcel A was collected\n"
+    expect run_command("remind sales A") == refused
+    expect run_command("collect sales A") == refused
+    expect subjects().size == 4
+    run_all(["deliver sales A", "collect sales A"])
+  })
+}
+
+test "a mark inside a body collects nothing" with scenarios {
+  with_mailroom(() => {
+    run_all(["deliver legal A", "collect legal A", "deliver sales A"])
+    _ = output_of("deliver sales B", stored("legal.mbox"))
+    expect output_of("collect sales A") == "#3 Parcel A was collected\n"
+  })
+}
+
+test "of three people who collect at once, one succeeds" with scenarios {
+  with_mailroom(() => {
+    _ = output_of("deliver sales A")
+    outcomes = simulate(only: [], () => tasks.map_index(3, _ => run_command("collect sales A")))
+    expect outcomes.map(outcome => outcome.exit_code).sorted() == [0, 3, 3]
+    expect subjects() == ["A has arrived", "A was collected"]
   })
 }

@@ -19,9 +19,10 @@ pub fn Entry.bytes(self) -> [u8] {
   }
 }
 
-// Visits each entry between two offsets, with the offset at which it starts.
+// Visits each entry between two offsets, with the offset at which it starts. Both are sizes that
+// the file has had, so it fails with `changed` if something has cut the file.
 pub fn scan<E>(file: io.File, from: Size, to: Size, visit: fn(Size, Entry) fails E | io.Error) {
-  require from <= to
+  if to < from { fail file.error(:changed) }
 
   // The first `searched` bytes of the buffer begin no separator, so a long body is searched once.
   var input = streams.Buffer.starting_at(from), searched = 0

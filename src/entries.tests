@@ -60,6 +60,7 @@ test "a separator is found where it spans two reads" {
 }
 
 test "a file that has been cut is reported" {
+  expect scan(file_of("short"), 100, 5, (_, _) => {}) fails io.Error { reason: :changed, .. }
   expect scan(file_of("short"), 0, 100, (_, _) => {}) fails io.Error { reason: :changed, .. }
 }
 

@@ -1,6 +1,7 @@
 // A department's mailbox, in the mailroom's folder.
 //
-// A mailbox file is only appended to, by a writer that holds its exclusive flock.
+// A mailbox file is only appended to, by a writer that holds its exclusive flock. So the bytes
+// that it had between two writers' turns never change, and can be read without the lock.
 import io
 
 // The name of a department or a reader. It becomes part of a file's name.
@@ -9,6 +10,9 @@ pub type Name = Text where is_name(it), "must be one word with no slash, and not
 // Paths are relative to `room`, which follows no links, since others may be able to write there.
 // `wait` is how long to wait for each lock.
 pub data Mailbox { room: io.Folder, department: Name, wait: Duration }
+
+// A mailbox as it was between two turns. It can still be read after the file has been replaced.
+pub data Snapshot { file: io.File, size: Size }
 
 fn is_name(text: Str) -> Bool {
   not text.is_empty()
@@ -21,3 +25,17 @@ pub fn Mailbox.path(self) -> Text { "{@department}.mbox" }
 // Waits for the right to append, and keeps it until the result is dropped. If the file is replaced
 // during the wait, the appender lets go of the old one, and waits for the one that has the name.
 pub fn Mailbox.take_turn(self) -> io.Appender { @room.open_appender(@path(), wait: @wait) }
+
+pub fn Mailbox.snapshot(self) -> Snapshot {
+  file = @room.open(@path())
+  size = @settled_size(file)
+  Snapshot { file, size }
+}
+
+// The file's size at a moment when nobody is writing to it.
+pub fn Mailbox.settled_size(self, file: io.File) -> Size {
+  file.lock(@wait, shared: true)
+  size = file.size()
+  file.unlock()
+  size
+}

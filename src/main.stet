@@ -14,10 +14,13 @@ data Options {
 
 type Command =
   | deliver(department: Name, parcel: Parcel)  // add a notice, whose body is standard input
+  | remind(department: Name, parcel: Parcel)   // add a reminder, whose body is standard input
+  | collect(department: Name, parcel: Parcel)  // mark a parcel as collected
 
 Options is cli.Cli { room as "--room FOLDER", command as "COMMAND" }
 
 const exit_failed: u8 = 1
+const exit_not_waiting: u8 = 3
 const exit_try_again: u8 = 75  // EX_TEMPFAIL, which mail systems know
 
 fn acknowledge(header: Header) { Console.print("#{header.number} {header.event.subject()}") }
@@ -32,13 +35,22 @@ fn run(options: Options) {
     :deliver(department, parcel) => {
       acknowledge(delivery.deliver(options.open(department), parcel, io.read_stdin()))
     }
+    :remind(department, parcel) => {
+      acknowledge(delivery.remind(options.open(department), parcel, io.read_stdin()))
+    }
+    :collect(department, parcel) => acknowledge(delivery.collect(options.open(department), parcel))
   }
 }
 
 pub fn main() -> u8 {
   options = cli.read<Options>("mailroom") catch e { return cli.report(e) }
-  run(options) catch e {
-    return io.report(if e.reason is :busy { exit_try_again } else { exit_failed }, "mailroom: {e}")
+  run(options) catch failure {
+    return match failure {
+      delivery.NotWaiting(e) =>
+        io.report(exit_not_waiting, "mailroom: parcel {e.parcel} isn't waiting")
+      io.Error(e) if e.reason is :busy => io.report(exit_try_again, "mailroom: {e}")
+      io.Error(e) => io.report(exit_failed, "mailroom: {e}")
+    }
   }
 
   0

@@ -38,6 +38,12 @@ pub fn Event.subject(self) -> Text {
   }
 }
 
+pub fn Event.is_about(self, parcel: Parcel) -> Bool {
+  match self {
+    :notice(about) | :reminder(about) | :collected(about) => about == parcel
+  }
+}
+
 fn Event.words(self) -> Text {
   match self {
     :notice(parcel) => "notice {parcel}"

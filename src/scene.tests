@@ -12,6 +12,10 @@ pub fn output_of(arguments: Str, input: [u8] = []) -> Text {
   outcome.stdout
 }
 
+pub fn run_all(commands: [Str]) {
+  for command in commands { _ = output_of(command) }
+}
+
 pub fn stored(path: Str = "sales.mbox") -> List<u8> {
   read_file_bytes(path) else panic("the file is missing")
 }
