@@ -3,6 +3,8 @@
 // A mailbox file is only appended to, by a writer that holds its exclusive flock. So the bytes
 // that it had between two writers' turns never change, and can be read without the lock.
 import io
+import ./entries
+import ./shelf { Shelf }
 
 // The name of a department or a reader. It becomes part of a file's name.
 pub type Name = Text where is_name(it), "must be one word with no slash, and not begin with a dot"
@@ -13,6 +15,9 @@ pub data Mailbox { room: io.Folder, department: Name, wait: Duration }
 
 // A mailbox as it was between two turns. It can still be read after the file has been replaced.
 pub data Snapshot { file: io.File, size: Size }
+
+// What a pass over a whole snapshot found.
+pub data Survey { shelf: Shelf, unreadable_bytes: Size = 0 }
 
 fn is_name(text: Str) -> Bool {
   not text.is_empty()
@@ -38,4 +43,14 @@ pub fn Mailbox.settled_size(self, file: io.File) -> Size {
   size = file.size()
   file.unlock()
   size
+}
+
+pub fn Snapshot.survey(self) -> Survey {
+  var survey = Survey { shelf: Shelf.new() }
+  entries.scan(@file, 0, @size, (at, entry) => match entry {
+    :intact(found) => survey.shelf.record(at, found.header.event, found.header.sent)
+    :unreadable(bytes) => survey.unreadable_bytes += bytes.size
+  })
+
+  survey
 }

@@ -2,6 +2,7 @@
 import cli
 import io
 import ./delivery
+import ./display
 import ./mailbox { Mailbox, Name }
 import ./message { Header, Parcel }
 
@@ -16,6 +17,7 @@ type Command =
   | deliver(department: Name, parcel: Parcel)  // add a notice, whose body is standard input
   | remind(department: Name, parcel: Parcel)   // add a reminder, whose body is standard input
   | collect(department: Name, parcel: Parcel)  // mark a parcel as collected
+  | list(department: Name)                     // list the parcels that are waiting
 
 Options is cli.Cli { room as "--room FOLDER", command as "COMMAND" }
 
@@ -23,7 +25,19 @@ const exit_failed: u8 = 1
 const exit_not_waiting: u8 = 3
 const exit_try_again: u8 = 75  // EX_TEMPFAIL, which mail systems know
 
-fn acknowledge(header: Header) { Console.print("#{header.number} {header.event.subject()}") }
+fn acknowledge(header: Header) { Console.print(display.receipt(header)) }
+
+fn warn_of_unreadable(box: Mailbox, bytes: Size) {
+  if bytes > 0 {
+    Log.line("mailroom: {box.path()}: bytes that aren't an intact message: {bytes}")
+  }
+}
+
+fn list(box: Mailbox) {
+  survey = box.snapshot().survey()
+  for line in display.waiting_lines(survey.shelf) { Console.print(line) }
+  warn_of_unreadable(box, survey.unreadable_bytes)
+}
 
 fn Options.open(self, department: Name) -> Mailbox {
   room = io.Folder.open_to_edit(@room?.path() else ".")
@@ -39,6 +53,7 @@ fn run(options: Options) {
       acknowledge(delivery.remind(options.open(department), parcel, io.read_stdin()))
     }
     :collect(department, parcel) => acknowledge(delivery.collect(options.open(department), parcel))
+    :list(department) => list(options.open(department))
   }
 }
 

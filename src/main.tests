@@ -1,5 +1,5 @@
 import server/scenarios { CommandResult, run_command }
-import ./scene { output_of, with_mailroom }
+import ./scene { append_raw, output_of, run_all, with_mailroom }
 
 test "a name that could leave the room or break a header is refused" with scenarios {
   with_mailroom(() => {
@@ -18,4 +18,16 @@ test "the room has to exist" with scenarios {
 
 test "help lists the commands" with scenarios {
   with_mailroom(() => { expect output_of("--help").contains("deliver") })
+}
+
+test "list shows the waiting parcels, oldest first, and warns of damage" with scenarios {
+  with_mailroom(() => {
+    run_all(["deliver sales A", "deliver sales C", "deliver sales B"])
+    append_raw("junk\n")
+    run_all(["remind sales C", "collect sales A"])
+    expect run_command("list sales") == CommandResult {
+      stdout: "C since 2027-03-01T09:00:00Z, 1 reminder\nB since 2027-03-01T09:00:00Z, 0 reminders\n",
+      stderr: "mailroom: sales.mbox: bytes that aren't an intact message: 5\n",
+    }
+  })
 }

@@ -19,6 +19,7 @@ mkdir room
 echo 'From Acme Ltd' | expect 0 '#1 Parcel A has arrived' deliver sales A
 grep -q '^>From Acme Ltd$' room/sales.mbox
 echo 'Second call' | expect 0 '#2 Parcel A is still waiting' remind sales A
+expect 0 '1 reminder' list sales
 expect 0 '#3 Parcel A was collected' collect sales A
 expect 3 "parcel A isn't waiting" collect sales A
 expect 1 'no such file' collect typo A
