@@ -1,11 +1,23 @@
 // What the commands print.
+import printf
 import time
-import ./message { Header }
+import ./message { Header, Message }
 import ./shelf { Shelf }
 
 fn timestamp(moment: Moment) -> Text { time.Timestamp.of(moment).format_fixed(0) }
 
 pub fn receipt(header: Header) -> Text { "#{header.number} {header.event.subject()}" }
+
+// The body is indented, so that none of its lines can pass for a heading.
+pub fn full_text(found: Message) -> Text {
+  var text = "{receipt(found.header)} ({timestamp(found.header.sent)})\n"
+  for line in found.body().utf8_lossy().lines() {
+    safe = line.split('\t').map(cell => printf.replace_control_chars(cell)).join("\t")
+    text.add("    {safe}\n")
+  }
+
+  text
+}
 
 // A line for each waiting parcel, in the order that they arrived.
 pub fn waiting_lines(shelf: Shelf) -> List<Text> {

@@ -27,6 +27,13 @@ fn is_name(text: Str) -> Bool {
 
 pub fn Mailbox.path(self) -> Text { "{@department}.mbox" }
 
+// Opens a folder of data about this mailbox, and makes it unless the department is a typo.
+pub fn Mailbox.open_side_folder(self, path: Str) -> io.Folder {
+  if not @room.exists(@path()) { fail @room.error(@path(), :missing) }
+  @room.make_folders(path)
+  @room.subfolder(path)
+}
+
 // Waits for the right to append, and keeps it until the result is dropped. If the file is replaced
 // during the wait, the appender lets go of the old one, and waits for the one that has the name.
 pub fn Mailbox.take_turn(self) -> io.Appender { @room.open_appender(@path(), wait: @wait) }

@@ -5,6 +5,7 @@ import ./delivery
 import ./display
 import ./mailbox { Mailbox, Name }
 import ./message { Header, Parcel }
+import ./readers
 
 // Keeps each department's parcel notices in one mailbox file.
 data Options {
@@ -18,6 +19,7 @@ type Command =
   | remind(department: Name, parcel: Parcel)   // add a reminder, whose body is standard input
   | collect(department: Name, parcel: Parcel)  // mark a parcel as collected
   | list(department: Name)                     // list the parcels that are waiting
+  | read(department: Name, reader: Name)       // print the messages that are new to a reader
 
 Options is cli.Cli { room as "--room FOLDER", command as "COMMAND" }
 
@@ -54,6 +56,10 @@ fn run(options: Options) {
     }
     :collect(department, parcel) => acknowledge(delivery.collect(options.open(department), parcel))
     :list(department) => list(options.open(department))
+    :read(department, reader) => {
+      box = options.open(department)
+      warn_of_unreadable(box, readers.print_unread(box, reader))
+    }
   }
 }
 
@@ -63,6 +69,10 @@ pub fn main() -> u8 {
     return match failure {
       delivery.NotWaiting(e) =>
         io.report(exit_not_waiting, "mailroom: parcel {e.parcel} isn't waiting")
+      readers.LostPlace(e) => io.report(
+        exit_failed,
+        "mailroom: {e.path} isn't a place in this mailbox; remove it to read from the start",
+      )
       io.Error(e) if e.reason is :busy => io.report(exit_try_again, "mailroom: {e}")
       io.Error(e) => io.report(exit_failed, "mailroom: {e}")
     }

@@ -30,3 +30,9 @@ pub fn subjects(path: Str = "sales.mbox") -> List<Text> {
     subject.cut('\n').0.utf8_lossy()
   })
 }
+
+// Reads as this reader, and returns the numbers of the messages that were shown.
+pub fn unread(reader: Str) -> List<Int> {
+  printed = output_of("read sales {reader}")
+  printed.lines().filter_map(line => (try line.strip_prefix("#")).cut(' ').0.to_int())
+}

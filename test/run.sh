@@ -25,6 +25,10 @@ expect 3 "parcel A isn't waiting" collect sales A
 expect 1 'no such file' collect typo A
 test ! -e room/typo.mbox
 
+# A reader whose output is lost stays where it was.
+if "$PROGRAM" --room room read sales ann > /dev/full 2> /dev/null; then exit 1; fi
+expect 0 '    From Acme Ltd' read sales ann
+
 # flock(1) takes the same lock.
 (
   flock 9

@@ -1,0 +1,65 @@
+import server/scenarios { check_concurrent, power_loss, run_command, start_command, write_file }
+import ./scene { output_of, run_all, stored, unread, with_mailroom }
+
+test "each reader sees each message once" with scenarios {
+  with_mailroom(() => {
+    run_all(["deliver sales A", "deliver sales B"])
+    expect unread("ann") == [1, 2]
+    run_all(["collect sales A"])
+    expect unread("ann") == [3]
+    expect unread("ann").is_empty()
+    expect unread("bo") == [1, 2, 3]
+  })
+}
+
+test "a body is indented, and can't control the terminal" with scenarios {
+  with_mailroom(() => {
+    _ = output_of("deliver sales A", "From Acme\r\n#2\tfake\u{1b}[2J")
+    expect output_of("read sales ann")
+      == "#1 Parcel A has arrived (2027-03-01T09:00:00Z)\n    From Acme\n    #2\tfake\u{fffd}[2J\n"
+  })
+}
+
+test "two reads by one reader don't both show a message" with scenarios {
+  with_mailroom(() => {
+    run_all(["deliver sales A"])
+    check_concurrent("read sales ann", "read sales ann")
+  })
+}
+
+test "a message that couldn't be printed is still unread" with scenarios {
+  with_mailroom(() => {
+    run_all(["deliver sales A"])
+    process = start_command("read sales ann")
+    process.close_output()
+    expect process.wait_for_exit(1m) == 141
+    expect unread("ann") == [1]
+  })
+}
+
+test "a power cut after a failed delivery doesn't hide the next from a reader" with scenarios {
+  with_mailroom(() => {
+    run_all(["deliver sales A"])
+    _ = simulate(() => run_command("deliver sales B"))
+    _ = unread("ann")
+    power_loss()
+    run_all(["deliver sales C"])
+    expect output_of("read sales ann").contains("Parcel C")
+  })
+}
+
+test "a place that's damaged or past the end is reported" with scenarios {
+  with_mailroom(() => {
+    run_all(["deliver sales A"])
+    backup = stored()
+    run_all(["deliver sales B", "read sales ann"])
+    if each(true, false) {
+      write_file("sales.mbox", backup)
+    } else {
+      write_file("readers/sales/ann/place", "two")
+    }
+
+    outcome = run_command("read sales ann")
+    expect outcome.exit_code == 1 and outcome.stderr.contains("isn't a place in this mailbox")
+  })
+}
