@@ -9,15 +9,15 @@ pub data NotWaiting { parcel: Parcel }
 
 // Reads only the end of the mailbox, so it's as quick for a long one as for a short one.
 pub fn deliver(box: Mailbox, parcel: Parcel, body: [u8]) -> Header {
-  append(box.take_turn(), :notice(parcel), body)
+  append(box, box.take_turn(), :notice(parcel), body)
 }
 
 pub fn remind(box: Mailbox, parcel: Parcel, body: [u8]) -> Header {
-  append(turn_for_waiting(box, parcel), :reminder(parcel), body)
+  append(box, turn_for_waiting(box, parcel), :reminder(parcel), body)
 }
 
 pub fn collect(box: Mailbox, parcel: Parcel) -> Header {
-  append(turn_for_waiting(box, parcel), :collected(parcel), "")
+  append(box, turn_for_waiting(box, parcel), :collected(parcel), "")
 }
 
 // Returns a turn during which the parcel is waiting. It reads the mailbox before it takes the lock,
@@ -47,18 +47,10 @@ fn record_parcel(edit shelf: Shelf, parcel: Parcel, file: io.File, from: Size, t
   })
 }
 
-fn append(take turn: io.Appender, event: Event, body: [u8]) -> Header {
-  header = Header { number: next_number(turn), sent: Clock.now(), event }
+fn append(box: Mailbox, take turn: io.Appender, event: Event, body: [u8]) -> Header {
+  header = Header { number: box.last_number(turn.file, turn.size) + 1, sent: Clock.now(), event }
   line_break = entries.missing_line_break(turn.file, turn.size)
   turn.add(concat([line_break, message.encode(header, body)]))
   turn.sync()
   header
-}
-
-// Unreadable text at the end may once have been messages that a reader has seen. The reader would
-// miss a new one with the same number, so this skips as many numbers as could fit in that text.
-fn next_number(turn: io.Appender) -> Size {
-  last = entries.find_last(turn.file, turn.size, _ => true)
-  unreadable_bytes = turn.size - (last?.end else 0)
-  (last?.header.number else 0) + unreadable_bytes.ceil_div(message.min_bytes) + 1
 }

@@ -1,8 +1,10 @@
 // What the commands print.
 import printf
 import time
+import ./compaction { Report }
 import ./message { Header, Message }
 import ./shelf { Shelf }
+import ./tally { Tally }
 
 fn timestamp(moment: Moment) -> Text { time.Timestamp.of(moment).format_fixed(0) }
 
@@ -25,4 +27,21 @@ pub fn waiting_lines(shelf: Shelf) -> List<Text> {
     reminders = entry.value.reminders.with_noun("reminder", "reminders")
     "{entry.key} since {timestamp(entry.value.since)}, {reminders}"
   })
+}
+
+pub fn report_lines(report: Report) -> List<Text> {
+  var lines: List<Text> = ["kept: {counts(report.kept)}"]
+  if report.caught_up != (Tally {}) { lines.push("caught up: {counts(report.caught_up)}") }
+  lines.push("retired: {counts(report.retired)}")
+  if report.history_path is some(path) { lines.push("history: {path}") }
+  lines
+}
+
+fn counts(tally: Tally) -> Text {
+  notices = tally.notices.with_noun("notice", "notices")
+  reminders = tally.reminders.with_noun("reminder", "reminders")
+  marks = tally.marks.with_noun("mark", "marks")
+  text = "{notices}, {reminders}, {marks} ({tally.message_bytes.with_noun("byte", "bytes")})"
+  if tally.unreadable_bytes == 0 { return text }
+  "{text}, and {tally.unreadable_bytes.with_noun("unreadable byte", "unreadable bytes")}"
 }

@@ -31,6 +31,12 @@ fn batches(folder: io.Folder) -> List<Batch> {
   })
 }
 
+// The highest message number that any run has seen, or 0 if there has been none.
+pub fn last_number(box: Mailbox) -> Size {
+  folder = box.room.subfolder(folder_path(box)) catch io.Error { reason: :missing, .. } { return 0 }
+  batches(folder).map(batch => batch.through).max() else 0
+}
+
 // Waits for any other compactor, and settles what an interrupted one left.
 pub fn open(box: Mailbox) -> History {
   folder = box.open_side_folder(folder_path(box))

@@ -4,7 +4,10 @@
 // that it had between two writers' turns never change, and can be read without the lock.
 import io
 import ./entries
+import ./history
+import ./message
 import ./shelf { Shelf }
+import ./tally { Tally }
 
 // The name of a department or a reader. It becomes part of a file's name.
 pub type Name = Text where is_name(it), "must be one word with no slash, and not begin with a dot"
@@ -17,7 +20,7 @@ pub data Mailbox { room: io.Folder, department: Name, wait: Duration }
 pub data Snapshot { file: io.File, size: Size }
 
 // What a pass over a whole snapshot found.
-pub data Survey { shelf: Shelf, unreadable_bytes: Size = 0 }
+pub data Survey { shelf: Shelf, tally: Tally = Tally {} }
 
 fn is_name(text: Str) -> Bool {
   not text.is_empty()
@@ -38,6 +41,10 @@ pub fn Mailbox.open_side_folder(self, path: Str) -> io.Folder {
 // during the wait, the appender lets go of the old one, and waits for the one that has the name.
 pub fn Mailbox.take_turn(self) -> io.Appender { @room.open_appender(@path(), wait: @wait) }
 
+pub fn Mailbox.is_current(self, file: io.File) -> Bool {
+  @room.stat(@path()) is some(named) and named.is_same_file(file.stat())
+}
+
 pub fn Mailbox.snapshot(self) -> Snapshot {
   file = @room.open(@path())
   size = @settled_size(file)
@@ -52,11 +59,24 @@ pub fn Mailbox.settled_size(self, file: io.File) -> Size {
   size
 }
 
+// The highest number that a reader may have seen in the file's first `size` bytes. Unreadable text
+// at their end may once have been messages, so it counts for as many as could fit in it.
+pub fn Mailbox.last_number(self, file: io.File, size: Size) -> Size {
+  last = entries.find_last(file, size, _ => true)
+  if last is some(found) and found.end == size { return found.header.number }
+
+  // It may also have been a compaction's record, which stood for all the numbers that were retired.
+  known = max(last?.header.number else 0, history.last_number(self))
+  known + (size - (last?.end else 0)).ceil_div(message.min_bytes)
+}
+
 pub fn Snapshot.survey(self) -> Survey {
   var survey = Survey { shelf: Shelf.new() }
-  entries.scan(@file, 0, @size, (at, entry) => match entry {
-    :intact(found) => survey.shelf.record(at, found.header.event, found.header.sent)
-    :unreadable(bytes) => survey.unreadable_bytes += bytes.size
+  entries.scan(@file, 0, @size, (at, entry) => {
+    survey.tally.count(entry)
+    if entry is :intact(found) {
+      survey.shelf.record(at, found.header.event, found.header.sent)
+    }
   })
 
   survey

@@ -1,6 +1,7 @@
 // The command line of mailroom.
 import cli
 import io
+import ./compaction
 import ./delivery
 import ./display
 import ./mailbox { Mailbox, Name }
@@ -20,6 +21,7 @@ type Command =
   | collect(department: Name, parcel: Parcel)  // mark a parcel as collected
   | list(department: Name)                     // list the parcels that are waiting
   | read(department: Name, reader: Name)       // print the messages that are new to a reader
+  | compact(department: Name)                  // move collected parcels to the history
 
 Options is cli.Cli { room as "--room FOLDER", command as "COMMAND" }
 
@@ -38,7 +40,13 @@ fn warn_of_unreadable(box: Mailbox, bytes: Size) {
 fn list(box: Mailbox) {
   survey = box.snapshot().survey()
   for line in display.waiting_lines(survey.shelf) { Console.print(line) }
-  warn_of_unreadable(box, survey.unreadable_bytes)
+  warn_of_unreadable(box, survey.tally.unreadable_bytes)
+}
+
+fn compact(box: Mailbox) {
+  report = compaction.compact(box)
+  for line in display.report_lines(report) { Console.print(line) }
+  warn_of_unreadable(box, report.kept.unreadable_bytes)
 }
 
 fn Options.open(self, department: Name) -> Mailbox {
@@ -56,6 +64,7 @@ fn run(options: Options) {
     }
     :collect(department, parcel) => acknowledge(delivery.collect(options.open(department), parcel))
     :list(department) => list(options.open(department))
+    :compact(department) => compact(options.open(department))
     :read(department, reader) => {
       box = options.open(department)
       warn_of_unreadable(box, readers.print_unread(box, reader))

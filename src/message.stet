@@ -18,7 +18,7 @@ pub type Parcel = Text
   where not it.is_empty() and it.bytes.all(byte => '!' <= byte <= '~'),
     "must be ASCII letters, digits or punctuation"
 
-pub type Event = notice(Parcel) | reminder(Parcel) | collected(Parcel)
+pub type Event = notice(Parcel) | reminder(Parcel) | collected(Parcel) | compacted
 
 // Numbers rise through a mailbox. Unlike offsets, they don't change when it's compacted.
 pub data Header { number: Size, sent: Moment, event: Event }
@@ -35,12 +35,14 @@ pub fn Event.subject(self) -> Text {
     :notice(parcel) => "Parcel {parcel} has arrived"
     :reminder(parcel) => "Parcel {parcel} is still waiting"
     :collected(parcel) => "Parcel {parcel} was collected"
+    :compacted => "This mailbox was compacted"
   }
 }
 
 pub fn Event.is_about(self, parcel: Parcel) -> Bool {
   match self {
     :notice(about) | :reminder(about) | :collected(about) => about == parcel
+    :compacted => false
   }
 }
 
@@ -49,10 +51,12 @@ fn Event.words(self) -> Text {
     :notice(parcel) => "notice {parcel}"
     :reminder(parcel) => "reminder {parcel}"
     :collected(parcel) => "collected {parcel}"
+    :compacted => "compacted"
   }
 }
 
 fn parse_event(words: [u8]) -> Event? {
+  if words == "compacted".bytes { return :compacted }
   (kind, rest) = (try words.utf8()).cut(' ')
   parcel = try Parcel.of(try rest)
   match kind {

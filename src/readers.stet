@@ -26,7 +26,7 @@ pub fn print_unread(box: Mailbox, reader: Name) -> Size {
   io.with_stdout(add => entries.scan(snapshot.file, start, snapshot.size, (_, entry) => {
     match entry {
       :intact(found) => {
-        add(display.full_text(found))
+        if found.header.event is not :compacted { add(display.full_text(found)) }
         reached = found.header.number
       }
       :unreadable(bytes) => unreadable_bytes += bytes.size

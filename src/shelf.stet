@@ -24,7 +24,7 @@ pub spec fn is_uncollected(recorded: [Recorded], past: Recorded) -> Bool {
     :notice(parcel) | :reminder(parcel) => {
       not any later in recorded { later.at > past.at and later.event == :collected(parcel) }
     }
-    :collected(_) => false
+    :collected(_) | :compacted => false
   }
 }
 
@@ -32,7 +32,7 @@ fn is_on_shelf(parcels: Map<Parcel, Waiting>, at: Size, event: Event) -> Bool {
   match event {
     :notice(parcel) | :reminder(parcel) =>
       parcels.get(parcel) is some(waiting) and waiting.first_at <= at
-    :collected(_) => false
+    :collected(_) | :compacted => false
   }
 }
 
@@ -48,6 +48,7 @@ pub fn Shelf.record(edit self, at: Size, event: Event, sent: Moment) {
       if event is :reminder(_) { waiting.reminders += 1 }
     }
     :collected(parcel) => _ = @parcels.swap_remove(parcel)
+    :compacted => {}
   }
 
   @last_at = at

@@ -29,6 +29,11 @@ test ! -e room/typo.mbox
 if "$PROGRAM" --room room read sales ann > /dev/full 2> /dev/null; then exit 1; fi
 expect 0 '    From Acme Ltd' read sales ann
 
+# The new files have the old one's mode.
+chmod 640 room/sales.mbox
+expect 0 'retired: 1 notice, 1 reminder, 1 mark' compact sales
+test "$(stat -c %a room/sales.mbox room/history/sales/* | uniq)" = 640
+
 # flock(1) takes the same lock.
 (
   flock 9

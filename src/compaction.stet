@@ -1,0 +1,121 @@
+// Moves collected parcels' messages to the history folder, while deliveries go on.
+//
+// It sorts a snapshot into a draft and a history file with no lock on the mailbox. Whatever is
+// appended meanwhile is copied to the draft as it is, the last of it under the lock.
+import file_changes
+import io
+import ./entries { Entry }
+import ./history { History, Staged }
+import ./mailbox { Mailbox, Snapshot }
+import ./message { Header }
+import ./shelf { Shelf }
+import ./tally { Tally }
+
+// `caught_up` arrived during the run, and is in the mailbox along with `kept`.
+pub data Report {
+  kept: Tally = Tally {},
+  retired: Tally = Tally {},
+  caught_up: Tally = Tally {},
+  history_path: Text? = none,
+}
+
+// The new mailbox. It stands for the first `copied_to` bytes of the old one.
+type Draft { file: io.File, copied_to: Size, caught_up: Tally = Tally {} }
+
+// It locks once it's this close behind, or after this many tries if deliveries keep outrunning it.
+const close_behind_bytes = 64 << 10
+const max_unlocked_rounds = 8
+
+pub fn compact(box: Mailbox) -> Report {
+  folder = history.open(box)
+  snapshot = box.snapshot()
+  survey = snapshot.survey()
+  if survey.tally.marks == 0 { return Report { kept: survey.tally } }
+
+  report = rewrite(box, folder, snapshot, survey.shelf) catch e {
+    // This gives the disk's space back. If it fails too, the next run settles.
+    folder.settle(box) catch _ {}
+    fail e
+  }
+
+  folder.settle(box)
+  report
+}
+
+fn rewrite(box: Mailbox, folder: History, snapshot: Snapshot, shelf: Shelf) -> Report {
+  through = box.last_number(snapshot.file, snapshot.size)
+  staged = folder.stage(box, through)
+  (kept, retired) = sort_into(staged, snapshot, shelf)
+  add_record(staged.draft, through, staged.path)
+  staged.pending.sync()
+  staged.draft.sync()
+
+  var draft = Draft { file: take staged.draft, copied_to: snapshot.size }
+  draft.get_close(box, snapshot.file)
+  draft.lock_and_swap(box, snapshot.file)
+  snapshot.file.unlock()
+  Report { kept, retired, caught_up: draft.caught_up, history_path: staged.path }
+}
+
+fn stays(shelf: Shelf, at: Size, entry: Entry) -> Bool {
+  match entry {
+    :intact(found) => shelf.needs(at, found.header.event)
+    :unreadable(_) => true  // It may be the damaged notice of an uncollected parcel.
+  }
+}
+
+// Writes each entry to one of the two files, and returns what was kept and what was retired.
+fn sort_into(staged: Staged, snapshot: Snapshot, shelf: Shelf) -> (Tally, Tally) {
+  var kept = Tally {}, retired = Tally {}
+  file_changes.write_from(staged.draft, 0, draft => {
+    file_changes.write_from(staged.pending, 0, pending => {
+      entries.scan(snapshot.file, 0, snapshot.size, (at, entry) => {
+        if stays(shelf, at, entry) {
+          draft.add(entry.bytes())
+          kept.count(entry)
+        } else {
+          pending.add(entry.bytes())
+          retired.count(entry)
+        }
+      })
+    })
+  })
+
+  (kept, retired)
+}
+
+// The record repeats the snapshot's last number, so numbering goes on even if that was retired.
+fn add_record(draft: io.File, number: Size, history_path: Str) {
+  header = Header { number, sent: Clock.now(), event: :compacted }
+  record = message.encode(header, "Finished messages were moved to {history_path}\n")
+  draft.add(concat([entries.missing_line_break(draft, draft.size()), record]))
+}
+
+fn Draft.get_close(edit self, box: Mailbox, source: io.File) {
+  for _ in 0..max_unlocked_rounds {
+    size = box.settled_size(source)
+    if size - @copied_to <= close_behind_bytes { return }
+    @catch_up(source, size)
+    @file.sync()
+  }
+}
+
+fn Draft.catch_up(edit self, source: io.File, size: Size) {
+  file_changes.write_from(@file, @file.size(), writer => {
+    entries.scan(source, @copied_to, size, (_, entry) => {
+      writer.add(entry.bytes())
+      @caught_up.count(entry)
+    })
+  })
+
+  @copied_to = size
+}
+
+// A shared lock is enough to keep writers out. Those who wait for it hold the old file open, and
+// move to the new one in `Mailbox.take_turn`.
+fn Draft.lock_and_swap(edit self, box: Mailbox, source: io.File) {
+  source.lock(box.wait, shared: true)
+  @catch_up(source, source.size())
+  if not box.is_current(source) { fail source.error(:changed) }
+  box.room.rename(history.draft_path(box), box.path())
+}

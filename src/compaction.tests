@@ -1,0 +1,74 @@
+import server/scenarios { check_all_or_nothing, run_command, write_file }
+import ./scene { append_raw, output_of, run_all, stored, subjects, unread, with_mailroom }
+
+fn fill_mailbox() {
+  run_all([
+    "deliver sales A", "deliver sales B", "remind sales A", "remind sales B", "collect sales A",
+  ])
+}
+
+test "a collected parcel moves to the history, and the run says so" with scenarios {
+  with_mailroom(() => {
+    fill_mailbox()
+    size_before = stored().size
+    report = output_of("compact sales")
+    retired_size = stored("history/sales/000001-through-5.mbox").size
+    expect report == """
+      kept: 1 notice, 1 reminder, 0 marks ({size_before - retired_size} bytes)
+      retired: 1 notice, 1 reminder, 1 mark ({retired_size} bytes)
+      history: history/sales/000001-through-5.mbox
+
+      """
+    expect subjects() == ["B has arrived", "B is still waiting"]
+    expect subjects("history/sales/000001-through-5.mbox")
+      == ["A has arrived", "A is still waiting", "A was collected"]
+  })
+}
+
+test "with nothing to retire, the mailbox is left alone" with scenarios {
+  with_mailroom(() => {
+    fill_mailbox()
+    run_all(["compact sales"])
+    before = stored()
+    expect output_of("compact sales")
+      .ends_with("retired: 0 notices, 0 reminders, 0 marks (0 bytes)\n")
+    expect stored() == before
+  })
+}
+
+test "numbers and readers' places outlast a mailbox that's emptied" with scenarios {
+  with_mailroom(() => {
+    run_all([
+      "deliver sales A", "read sales bo", "collect sales A", "read sales ann", "compact sales",
+    ])
+    expect unread("ann").is_empty()
+    run_all(["deliver sales A"])
+    for reader in ["ann", "bo", "new"] { expect unread(reader) == [3] }
+  })
+}
+
+test "numbers don't go back if a compaction's record is damaged" with scenarios {
+  with_mailroom(() => {
+    fill_mailbox()
+    run_all(["collect sales B", "read sales ann", "compact sales"])
+    write_file("sales.mbox", each("", "damaged"))
+    run_all(["deliver sales C"])
+    expect output_of("read sales ann").contains("Parcel C")
+  })
+}
+
+test "unreadable text is kept, and reported" with scenarios {
+  with_mailroom(() => {
+    fill_mailbox()
+    append_raw("half a li")
+    expect run_command("compact sales").stderr.contains("aren't an intact message: 9")
+    expect stored().contains("half a li\nFrom ")
+  })
+}
+
+test "whatever fails, a compaction is finished or undone" with scenarios {
+  with_mailroom(() => {
+    fill_mailbox()
+    check_all_or_nothing("compact sales", reads: ["list sales"])
+  })
+}

@@ -1,0 +1,27 @@
+// Counts entries for a report.
+import ./entries { Entry }
+
+// A compaction's own record isn't counted.
+pub data Tally {
+  notices: Int = 0,
+  reminders: Int = 0,
+  marks: Int = 0,
+  message_bytes: Size = 0,
+  unreadable_bytes: Size = 0,
+}
+
+pub fn Tally.count(edit self, entry: Entry) {
+  match entry {
+    :unreadable(bytes) => @unreadable_bytes += bytes.size
+    :intact(found) => {
+      match found.header.event {
+        :notice(_) => @notices += 1
+        :reminder(_) => @reminders += 1
+        :collected(_) => @marks += 1
+        :compacted => return
+      }
+
+      @message_bytes += found.bytes.size
+    }
+  }
+}
