@@ -1,6 +1,6 @@
 // Helpers for tests that run the real main on a simulated machine.
 import extra/mbox
-import server/scenarios { CommandResult, read_file_bytes, run_command, write_file }
+import server/scenarios { CommandResult, main_host, read_file_bytes, run_command, write_file }
 import ./main as mailroom
 
 pub fn with_mailroom(scene: fn()) { scenarios.run(mailroom.main, autostart: false, scene) }
@@ -32,7 +32,15 @@ pub fn subjects(path: Str = "sales.mbox") -> List<Text> {
 }
 
 // Reads as this reader, and returns the numbers of the messages that were shown.
-pub fn unread(reader: Str) -> List<Int> {
-  printed = output_of("read sales {reader}")
+pub fn unread(reader: Str) -> List<Int> { numbers_in(output_of("read sales {reader}")) }
+
+pub fn numbers_in(printed: Str) -> List<Int> {
   printed.lines().filter_map(line => (try line.strip_prefix("#")).cut(' ').0.to_int())
 }
+
+pub fn history_paths() -> List<Text> {
+  paths = main_host().edit_disk(disk => disk.files.keys())
+  paths.filter(path => path.starts_with("history/sales/")).sorted()
+}
+
+pub fn history_subjects() -> List<Text> { history_paths().flat_map(path => subjects(path)) }

@@ -1,0 +1,98 @@
+// Commands that overlap a compaction. Each pause test stops one command before each of its file
+// operations in turn, and runs others meanwhile.
+import sim
+import tasks
+import server/scenarios {
+  CommandResult, power_loss, read_file, remove_file, run_command, set_disk_fault, start_command,
+  wait_for, write_file,
+}
+import ./scene {
+  history_subjects, numbers_in, output_of, run_all, stored, subjects, unread, with_mailroom,
+}
+
+const max_operations = 130
+
+// Returns the command's outcome, or none if it ended before the pause.
+fn interrupt(command: Str, meanwhile: concurrent fn()) -> CommandResult? {
+  operation = each(1..=max_operations)
+  (outcome, pause) =
+    sim.pause_at_file_operation(operation, 2s, () => run_command(command), _ => meanwhile())
+  if operation == max_operations { expect pause is none }  // So no operation was left out.
+  if pause is none { none } else { outcome }
+}
+
+fn fill_mailbox() {
+  run_all(["deliver sales A", "deliver sales B", "collect sales A"])
+}
+
+test "arrivals and marks at any point of a compaction reach the new file" with scenarios {
+  with_mailroom(() => {
+    fill_mailbox()
+    outcome =
+      interrupt("compact sales", () => run_all(["deliver sales A", "collect sales B"])) else return
+    expect outcome.exit_code == 0
+    run_all(["compact sales"])
+    expect subjects() == ["A has arrived"] and unread("ann") == [4]
+    expect history_subjects().sorted()
+      == ["A has arrived", "A was collected", "B has arrived", "B was collected"]
+  })
+}
+
+test "a deliverer that has the replaced file open writes to the new one" with scenarios {
+  with_mailroom(() => {
+    fill_mailbox()
+    outcome = interrupt("deliver sales C", () => run_all(["compact sales"])) else return
+    expect outcome == CommandResult { stdout: "#4 Parcel C has arrived\n" }
+    expect subjects() == ["B has arrived", "C has arrived"]
+  })
+}
+
+test "a collector that has read the replaced file checks the new one" with scenarios {
+  with_mailroom(() => {
+    fill_mailbox()
+    _ = interrupt("collect sales B", () => {
+      run_all(["compact sales"])
+      _ = run_command("collect sales B")
+    }) else return
+
+    expect (subjects() + history_subjects()).count(subject => subject == "B was collected") == 1
+  })
+}
+
+test "a reader keeps its place through a compaction at any point" with scenarios {
+  with_mailroom(() => {
+    fill_mailbox()
+    run_all(["read sales ann", "deliver sales C"])
+    outcome =
+      interrupt("read sales ann", () => run_all(["compact sales", "deliver sales D"])) else return
+    expect numbers_in(outcome.stdout) + unread("ann") == [4, 5]
+  })
+}
+
+test "a mailbox that's restored during the copy isn't replaced" with scenarios {
+  with_mailroom(() => {
+    fill_mailbox()
+    set_disk_fault(:slow(100ms))
+    compactor = start_command("compact sales")
+    wait_for(1m, () => read_file(".sales.draft") is not none)
+    remove_file("sales.mbox")
+    write_file("sales.mbox", "restored")
+    expect compactor.wait_for_exit(1m) == 1
+    expect stored() == "restored".bytes and history_subjects().is_empty()
+  })
+}
+
+test "whatever fails as two compactions and a delivery overlap, nothing is lost" with scenarios {
+  commands = ["compact sales", "deliver sales C", "compact sales"]
+  with_mailroom(() => {
+    fill_mailbox()
+    outcomes = simulate(() => tasks.map(commands, command => run_command(command)))
+    run_all(["deliver sales D"])
+    power_loss()
+    run_all(["compact sales"])
+
+    expect subjects() == ["B has arrived", "C has arrived", "D has arrived"]
+      or (outcomes[1].exit_code != 0 and subjects() == ["B has arrived", "D has arrived"])
+    expect history_subjects() == ["A has arrived", "A was collected"]
+  })
+}
