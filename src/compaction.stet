@@ -19,6 +19,10 @@ pub data Report {
   history_path: Text? = none,
 }
 
+// What stays in the mailbox. Unreadable text may be the damaged notice of an uncollected parcel, so
+// it leaves only if the operator asks.
+type Plan { shelf: Shelf, retires_unreadable: Bool }
+
 // The new mailbox. It stands for the first `copied_to` bytes of the old one.
 type Draft { file: io.File, copied_to: Size, caught_up: Tally = Tally {} }
 
@@ -26,13 +30,15 @@ type Draft { file: io.File, copied_to: Size, caught_up: Tally = Tally {} }
 const close_behind_bytes = 64 << 10
 const max_unlocked_rounds = 8
 
-pub fn compact(box: Mailbox) -> Report {
+pub fn compact(box: Mailbox, retires_unreadable: Bool) -> Report {
   folder = history.open(box)
   snapshot = box.snapshot()
   survey = snapshot.survey()
-  if survey.tally.marks == 0 { return Report { kept: survey.tally } }
+  has_work = survey.tally.marks > 0 or (retires_unreadable and survey.tally.unreadable_bytes > 0)
+  if not has_work { return Report { kept: survey.tally } }
 
-  report = rewrite(box, folder, snapshot, survey.shelf) catch e {
+  plan = Plan { shelf: survey.shelf, retires_unreadable }
+  report = rewrite(box, folder, snapshot, plan) catch e {
     // This gives the disk's space back. If it fails too, the next run settles.
     folder.settle(box) catch _ {}
     fail e
@@ -42,10 +48,10 @@ pub fn compact(box: Mailbox) -> Report {
   report
 }
 
-fn rewrite(box: Mailbox, folder: History, snapshot: Snapshot, shelf: Shelf) -> Report {
+fn rewrite(box: Mailbox, folder: History, snapshot: Snapshot, plan: Plan) -> Report {
   through = box.last_number(snapshot.file, snapshot.size)
   staged = folder.stage(box, through)
-  (kept, retired) = sort_into(staged, snapshot, shelf)
+  (kept, retired) = sort_into(staged, snapshot, plan)
   add_record(staged.draft, through, staged.path)
   staged.pending.sync()
   staged.draft.sync()
@@ -57,20 +63,20 @@ fn rewrite(box: Mailbox, folder: History, snapshot: Snapshot, shelf: Shelf) -> R
   Report { kept, retired, caught_up: draft.caught_up, history_path: staged.path }
 }
 
-fn stays(shelf: Shelf, at: Size, entry: Entry) -> Bool {
+fn Plan.keeps(self, at: Size, entry: Entry) -> Bool {
   match entry {
-    :intact(found) => shelf.needs(at, found.header.event)
-    :unreadable(_) => true  // It may be the damaged notice of an uncollected parcel.
+    :intact(found) => @shelf.needs(at, found.header.event)
+    :unreadable(_) => not @retires_unreadable
   }
 }
 
 // Writes each entry to one of the two files, and returns what was kept and what was retired.
-fn sort_into(staged: Staged, snapshot: Snapshot, shelf: Shelf) -> (Tally, Tally) {
+fn sort_into(staged: Staged, snapshot: Snapshot, plan: Plan) -> (Tally, Tally) {
   var kept = Tally {}, retired = Tally {}
   file_changes.write_from(staged.draft, 0, draft => {
     file_changes.write_from(staged.pending, 0, pending => {
       entries.scan(snapshot.file, 0, snapshot.size, (at, entry) => {
-        if stays(shelf, at, entry) {
+        if plan.keeps(at, entry) {
           draft.add(entry.bytes())
           kept.count(entry)
         } else {

@@ -66,6 +66,17 @@ test "unreadable text is kept, and reported" with scenarios {
   })
 }
 
+test "unreadable text moves to the history on request" with scenarios {
+  with_mailroom(() => {
+    run_all(["deliver sales A"])
+    append_raw("half a li")
+    expect output_of("compact sales --retire-unreadable")
+      .contains("and 9 unreadable bytes\nhistory")
+    expect stored("history/sales/000001-through-2.mbox") == "half a li".bytes
+    expect subjects() == ["A has arrived"] and run_command("list sales").stderr == ""
+  })
+}
+
 test "whatever fails, a compaction is finished or undone" with scenarios {
   with_mailroom(() => {
     fill_mailbox()

@@ -21,8 +21,13 @@ type Command =
   | collect(department: Name, parcel: Parcel)  // mark a parcel as collected
   | list(department: Name)                     // list the parcels that are waiting
   | read(department: Name, reader: Name)       // print the messages that are new to a reader
-  | compact(department: Name)                  // move collected parcels to the history
+  | compact(department: Name, CompactOptions)  // move collected parcels to the history
 
+data CompactOptions {
+  retire_unreadable: Bool,  // also move text that isn't an intact message
+}
+
+CompactOptions is cli.Cli
 Options is cli.Cli { room as "--room FOLDER", command as "COMMAND" }
 
 const exit_failed: u8 = 1
@@ -43,8 +48,8 @@ fn list(box: Mailbox) {
   warn_of_unreadable(box, survey.tally.unreadable_bytes)
 }
 
-fn compact(box: Mailbox) {
-  report = compaction.compact(box)
+fn compact(box: Mailbox, options: CompactOptions) {
+  report = compaction.compact(box, options.retire_unreadable)
   for line in display.report_lines(report) { Console.print(line) }
   warn_of_unreadable(box, report.kept.unreadable_bytes)
 }
@@ -64,7 +69,7 @@ fn run(options: Options) {
     }
     :collect(department, parcel) => acknowledge(delivery.collect(options.open(department), parcel))
     :list(department) => list(options.open(department))
-    :compact(department) => compact(options.open(department))
+    :compact(department, choices) => compact(options.open(department), choices)
     :read(department, reader) => {
       box = options.open(department)
       warn_of_unreadable(box, readers.print_unread(box, reader))
