@@ -69,6 +69,27 @@ test "a reader keeps its place through a compaction at any point" with scenarios
   })
 }
 
+test "deliveries don't wait for the copy, and the report counts them" with scenarios {
+  with_mailroom(() => {
+    fill_mailbox()
+    body = "x".repeat(each(1, 100_000))  // The long one is copied before the lock is taken.
+    (outcome, was_copying) = sim.pause_at_file_operation(
+      each(1..=max_operations),
+      2s,
+      () => run_command("compact sales"),
+      _ => {
+        is_copying = read_file(".sales.draft") is some(draft) and not draft.contains("compacted")
+        if is_copying { _ = output_of("--wait 0s deliver sales C", body) }
+        is_copying
+      },
+    )
+
+    if was_copying != true { return }
+    expect outcome.stdout.contains("caught up: 1 notice, 0 reminders, 0 marks")
+    expect stored().ends_with("\n\n{body}\n\n")
+  })
+}
+
 test "a mailbox that's restored during the copy isn't replaced" with scenarios {
   with_mailroom(() => {
     fill_mailbox()
