@@ -49,6 +49,15 @@ pub fn compact(box: Mailbox, retires_unreadable: Bool) -> Report {
 }
 
 fn rewrite(box: Mailbox, folder: History, snapshot: Snapshot, plan: Plan) -> Report {
+  // What's retired is on the disk before it leaves the mailbox.
+  claim before Draft.lock_and_swap(_, _, _) {
+    any History.stage(_, _, _) returned files {
+      any io.File.sync(file) returned _ { file.name == files.pending.name }
+    }
+  }
+
+  claim before io.File.sync(_) { sort_into returned _ }
+
   through = box.last_number(snapshot.file, snapshot.size)
   staged = folder.stage(box, through)
   (kept, retired) = sort_into(staged, snapshot, plan)
@@ -120,6 +129,16 @@ fn Draft.catch_up(edit self, source: io.File, size: Size) {
 // A shared lock is enough to keep writers out. Those who wait for it hold the old file open, and
 // move to the new one in `Mailbox.take_turn`.
 fn Draft.lock_and_swap(edit self, box: Mailbox, source: io.File) {
+  // The draft replaces the mailbox only once it has caught up to a size that was read under the
+  // lock, and the lock isn't released in between.
+  claim before io.File.size(_) { io.File.lock returned _ }
+  claim io.File.unlock never called
+  claim before io.Folder.rename(_, _, _, _, _) {
+    any io.File.size(file) returned size {
+      file.name == source.name and Draft.catch_up(_, _, size) returned _
+    }
+  }
+
   source.lock(box.wait, shared: true)
   @catch_up(source, source.size())
   if not box.is_current(source) { fail source.error(:changed) }

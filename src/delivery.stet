@@ -48,6 +48,9 @@ fn record_parcel(edit shelf: Shelf, parcel: Parcel, file: io.File, from: Size, t
 }
 
 fn append(box: Mailbox, take turn: io.Appender, event: Event, body: [u8]) -> Header {
+  claim before io.Appender.sync(_) { io.Appender.add returned _ }
+  claim if succeeds { io.Appender.sync returned _ }
+
   header = Header { number: box.last_number(turn.file, turn.size) + 1, sent: Clock.now(), event }
   line_break = entries.missing_line_break(turn.file, turn.size)
   turn.add(concat([line_break, message.encode(header, body)]))
