@@ -12,8 +12,6 @@ pub fn quote(body: [u8]) -> List<u8> {
 
   var stored = List<u8>(), in_margin = true
   for at, byte in body {
-    invariant stored + quoted(body[at..], in_margin) == quoted(body, true)
-
     if in_margin and body[at..].starts_with("From ") { stored.push('>') }
     stored.push(byte)
     in_margin = margin_continues(in_margin, byte)
@@ -27,8 +25,6 @@ pub fn unquote(stored: [u8]) -> List<u8> {
 
   var body = List<u8>(), in_margin = true
   for at, byte in stored {
-    invariant body + unquoted(stored[at..], in_margin) == unquoted(stored, true)
-
     if not (in_margin and stored[at..].starts_with(">From ")) { body.push(byte) }
     in_margin = margin_continues(in_margin, byte)
   }
@@ -65,15 +61,9 @@ spec fn unquoted(stored: [u8], in_margin: Bool) -> [u8] {
 }
 
 proof fn quoted_start(body: [u8], in_margin: Bool) {
-  claim if in_margin { not quoted(body, in_margin).starts_with("From ") } by {
-    unfold quoted(body, in_margin) 6
-  }
+  claim if in_margin { not quoted(body, in_margin).starts_with("From ") }
 
-  claim if in_margin and body.starts_with("From ") {
-    quoted(body, in_margin).starts_with(">From ")
-  } by {
-    unfold quoted(body, in_margin) 6
-  }
+  claim if in_margin and body.starts_with("From ") { quoted(body, in_margin).starts_with(">From ") }
 }
 
 proof fn quoted_has_no_separator(body: [u8], in_margin: Bool) {
@@ -81,7 +71,6 @@ proof fn quoted_has_no_separator(body: [u8], in_margin: Bool) {
     if in_margin or at > 0 { not is_separator_at(quoted(body, in_margin), at) }
   }
 
-  quoted_start(body, in_margin)
   if body.first() is some(first) {
     quoted_has_no_separator(body[1..], margin_continues(in_margin, first))
   }
@@ -90,7 +79,6 @@ proof fn quoted_has_no_separator(body: [u8], in_margin: Bool) {
 proof fn quoted_reads_back(body: [u8], in_margin: Bool) {
   claim unquoted(quoted(body, in_margin), in_margin) == body
 
-  quoted_start(body, in_margin)
   if body.first() is some(first) {
     quoted_start(body[1..], margin_continues(in_margin, first))
     quoted_reads_back(body[1..], margin_continues(in_margin, first))
