@@ -37,9 +37,9 @@ If several users share a room, give it a setgid group, and have them all use uma
 
 Writers only append, under the mailbox's `flock`. A compaction sorts the file into a draft and a
 history file without that lock. Then it locks, copies the last arrivals and marks, and renames the
-draft over the mailbox. A writer that was waiting gets the lock on the old file, sees that the name
-now leads to another, and starts again there. **Any other program that appends has to make the same
-check,** so have scripts call `mailroom deliver`.
+draft over the mailbox. A writer that was waiting may still hold the old file. So once it has a lock,
+it checks that the name still leads to that file, and otherwise starts again. **Any other program
+that appends has to make the same check,** so have scripts call `mailroom deliver`.
 
 Compacting 1 GB (4.6 million messages) took 3.2 s and 22 MB of memory. The 4,600 deliveries made
 meanwhile typically took 1 ms, and the slowest 74 ms.

@@ -5,6 +5,7 @@ import mailbox
 import os
 import random
 import re
+import signal
 import subprocess
 import time
 from concurrent.futures import ThreadPoolExecutor
@@ -29,11 +30,19 @@ def subjects(path):
 
 
 def has_open(process, file):
-    try:
-        links = list(Path(f"/proc/{process.pid}/fd").iterdir())
-        return any(os.path.samestat(link.stat(), os.fstat(file.fileno())) for link in links)
-    except FileNotFoundError:  # It closed a descriptor meanwhile.
-        return False
+    links = Path(f"/proc/{process.pid}/fd").iterdir()
+    return any(os.path.samestat(link.stat(), os.fstat(file.fileno())) for link in links)
+
+
+def freeze_with_open(process, file):
+    """A waiter reopens the mailbox at each try, so only a stopped one is sure to keep the file."""
+    while True:
+        process.send_signal(signal.SIGSTOP)
+        assert os.WIFSTOPPED(os.waitpid(process.pid, os.WUNTRACED)[1])
+        if has_open(process, file):
+            return
+        process.send_signal(signal.SIGCONT)
+        time.sleep(0.01)
 
 
 def waiter_moves_to_the_new_file():
@@ -44,13 +53,14 @@ def waiter_moves_to_the_new_file():
         fcntl.flock(old, fcntl.LOCK_SH)
         old.read()
         waiter = start("--wait", "60s", "deliver", "legal", "B")
-        while not has_open(waiter, old):
-            assert waiter.poll() is None
-            time.sleep(0.01)
+        try:
+            freeze_with_open(waiter, old)
+            run("compact", "legal")
+            assert os.fstat(old.fileno()).st_nlink == 0 and has_open(waiter, old)
+            fcntl.flock(old, fcntl.LOCK_UN)
+        finally:
+            waiter.send_signal(signal.SIGCONT)
 
-        run("compact", "legal")
-        assert os.fstat(old.fileno()).st_nlink == 0 and has_open(waiter, old)
-        fcntl.flock(old, fcntl.LOCK_UN)
         assert waiter.wait() == 0
         assert old.read() == b""
 
