@@ -39,6 +39,10 @@ pub fn last_number(box: Mailbox) -> Size {
 
 // Waits for any other compactor, and settles what an interrupted one left.
 pub fn open(box: Mailbox) -> History {
+  // It never settles the work of a run that's still going.
+  claim before History.settle(history, _) { io.Folder.lock(history.folder, _, false) returned _ }
+  claim if succeeds { History.settle(result, box) returned _ }
+
   folder = box.open_side_folder(folder_path(box))
   lock = folder.lock(box.wait)
   history = History { folder, lock }
@@ -48,10 +52,21 @@ pub fn open(box: Mailbox) -> History {
 
 // Creates both files, with the mailbox's owner and permissions.
 pub fn History.stage(self, box: Mailbox, through: Size) -> Staged {
+  // The draft's name has to be durable first, since a pending file without it counts as committed.
+  claim before io.Folder.create_new(folder, name, _, _, _) {
+    is_draft(box, folder, name)
+      or (@is_pending(folder, name)
+        and io.Folder.create_new(box.room, draft_path(box)) returned _
+        and after io.Folder.create_new(_, _, _, _, _) returned _ { was_synced(box.room) })
+  }
+
+  claim if succeeds {
+    after io.Folder.create_new(folder, _, _, _, _) returned _ { was_synced(folder) }
+  }
+
   last_run = batches(@folder).map(batch => batch.run).max() else 0
   name = Batch { run: last_run + 1, through }.file_name()
 
-  // The draft's name has to be durable first, since a pending file without it counts as committed.
   draft = box.room.create_new(draft_path(box), replacing: box.path())
   box.room.sync()
   pending = @folder.create_new(name + pending_suffix, replacing: box.path(), replacing_in: box.room)
@@ -62,17 +77,81 @@ pub fn History.stage(self, box: Mailbox, through: Size) -> Staged {
 // Publishes the pending file if the draft has replaced the mailbox, and otherwise discards both.
 // Each branch syncs the step that it depends on, since a run may have been killed just after that.
 pub fn History.settle(self, box: Mailbox) {
+  claim never uses files except [files.read, io.Folder.remove, io.Folder.rename_new, io.Folder.sync]
+
+  // It discards only a run that didn't commit, and nothing but that run's files. The draft goes
+  // last, since a pending file that outlived it would be published.
+  claim before io.Folder.remove(folder, name, _) {
+    found_draft(box, true)
+      and (@is_pending(folder, name)
+        or (is_draft(box, folder, name) and @has_discarded_all_pending()))
+  }
+
+  // It publishes only a run whose commit is durable.
+  claim before io.Folder.rename_new(folder, name, new_name, _, into) {
+    found_draft(box, false)
+      and was_synced(box.room)
+      and @is_pending(folder, name)
+      and new_name + pending_suffix == name
+      and into is none
+  }
+
+  // It leaves nothing unsettled.
+  claim if succeeds {
+    io.Folder.remove(box.room, draft_path(box), true) returned _
+      or (found_draft(box, false) and @has_published_all_pending())
+  }
+
   pending_names = @folder.list_names().filter(name => name.ends_with(pending_suffix))
   if box.room.exists(draft_path(box)) {
-    for name in pending_names { @folder.remove(name, durable: false) }
+    for done, name in pending_names {
+      invariant every i in 0..done { io.Folder.remove(@folder, pending_names[i]) returned _ }
+
+      @folder.remove(name, durable: false)
+    }
+
     @folder.sync()
     box.room.remove(draft_path(box))
   } else {
     box.room.sync()
-    for name in pending_names {
+    for done, name in pending_names {
+      invariant every i in 0..done { io.Folder.rename_new(@folder, pending_names[i]) returned _ }
+
       @folder.rename_new(name, name.trim_suffix(pending_suffix), durable: false)
     }
 
     @folder.sync()
   }
+}
+
+spec fn is_draft(box: Mailbox, folder: io.Folder, name: Str) -> Bool {
+  identical(folder, box.room) and name == draft_path(box)
+}
+
+spec fn History.is_pending(self, folder: io.Folder, name: Str) -> Bool {
+  identical(folder, @folder) and name.ends_with(pending_suffix)
+}
+
+spec fn found_draft(box: Mailbox, was_there: Bool) -> Bool {
+  last io.Folder.exists(box.room, draft_path(box)) returned answer and answer == was_there
+}
+
+spec fn was_synced(folder: io.Folder) -> Bool { io.Folder.sync(folder, "") returned _ }
+
+spec fn History.has_discarded_all_pending(self) -> Bool {
+  was_synced(@folder)
+    and (after io.Folder.remove(_, _, _) returned _ { was_synced(@folder) })
+    and last io.Folder.list_names(@folder, "") returned names
+    and every name in names {
+      not name.ends_with(pending_suffix) or io.Folder.remove(@folder, name) returned _
+    }
+}
+
+spec fn History.has_published_all_pending(self) -> Bool {
+  was_synced(@folder)
+    and (after io.Folder.rename_new(_, _, _, _, _) returned _ { was_synced(@folder) })
+    and last io.Folder.list_names(@folder, "") returned names
+    and every name in names {
+      not name.ends_with(pending_suffix) or io.Folder.rename_new(@folder, name) returned _
+    }
 }
