@@ -49,11 +49,12 @@ pub fn compact(box: Mailbox, retires_unreadable: Bool) -> Report {
 }
 
 fn rewrite(box: Mailbox, folder: History, snapshot: Snapshot, plan: Plan) -> Report {
-  // What's retired is on the disk before it leaves the mailbox.
-  claim before Draft.lock_and_swap(_, _, _) {
-    any History.stage(_, _, _) returned files {
-      any io.File.sync(file) returned _ { file.name == files.pending.name }
-    }
+  // It swaps the staged draft for the file that it read, once what's retired is on the disk.
+  claim before Draft.lock_and_swap(draft, _, source) {
+    identical(source, snapshot.file)
+      and any History.stage(_, _, _) returned files {
+        identical(draft.file, files.draft) and io.File.sync(files.pending) returned _
+      }
   }
 
   claim before io.File.sync(_) { sort_into returned _ }
@@ -129,18 +130,48 @@ fn Draft.catch_up(edit self, source: io.File, size: Size) {
 // A shared lock is enough to keep writers out. Those who wait for it hold the old file open, and
 // move to the new one in `Mailbox.take_turn`.
 fn Draft.lock_and_swap(edit self, box: Mailbox, source: io.File) {
-  // The draft replaces the mailbox only once it has caught up to a size that was read under the
-  // lock, and the lock isn't released in between.
-  claim before io.File.size(_) { io.File.lock returned _ }
-  claim io.File.unlock never called
+  claim never uses files except [
+    files.read,
+    io.File.lock,
+    Draft.catch_up,
+    io.File.sync,
+    io.Folder.rename,
+    io.Folder.sync,
+  ]
+
+  // It looks at the mailbox only under that file's own lock, which it never lets go of.
+  claim before io.File.size(_) { io.File.lock(source) returned _ }
+  claim before Mailbox.is_current(_, _) { io.File.lock(source) returned _ }
+  claim io.File.lock.calls.size <= 1, io.File.unlock never called
+
+  // The draft takes the mailbox's name only once the last arrivals are in it, and on the disk.
   claim before io.Folder.rename(_, _, _, _, _) {
-    any io.File.size(file) returned size {
-      file.name == source.name and Draft.catch_up(_, _, size) returned _
+    (any io.File.size(file) returned size {
+      identical(file, source) and Draft.catch_up(_, source, size) returned _
+    }) and after Draft.catch_up(_, _, _) returned _ { io.File.sync(old @file) returned _ }
+  }
+
+  // It replaces no other file than the one that it locked.
+  claim before io.Folder.rename(folder, name, new_name, _, into) {
+    Mailbox.is_current(box, source) returned true
+      and identical(folder, box.room)
+      and name == history.draft_path(box)
+      and new_name == box.path()
+      and into is none
+  }
+
+  claim if succeeds {
+    io.Folder.rename returned _ and after io.Folder.rename(_, _, _, _, _) returned _ {
+      io.Folder.sync(box.room, "") returned _
     }
   }
 
   source.lock(box.wait, shared: true)
   @catch_up(source, source.size())
+
+  // A durable rename would make both syncs, but it skips a file that it can't open again.
+  @file.sync()
   if not box.is_current(source) { fail source.error(:changed) }
-  box.room.rename(history.draft_path(box), box.path())
+  box.room.rename(history.draft_path(box), box.path(), durable: false)
+  box.room.sync()
 }
