@@ -1,3 +1,5 @@
+import zone
+
 fn sample_header() -> Header {
   Header { number: 7, sent: Moment.from_seconds(1_803_891_600), event: :notice("P-17") }
 }
@@ -17,6 +19,10 @@ test "the stored form of a message" {
 
 
     """
+}
+
+test "a separator has the date in the form that mail programs expect" (sent: Moment) {
+  expect separator_line(sent) == zone.format("From mailroom %a %b %e %T %Y", sent).bytes
 }
 
 test "a message reads back exactly, whatever follows it" (

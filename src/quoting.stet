@@ -44,7 +44,7 @@ pub proof fn quoting_loses_nothing(body: [u8]) {
   quoted_reads_back(body, true)
 }
 
-spec fn is_separator_at(text: [u8], at: Int) -> Bool {
+pub spec fn is_separator_at(text: [u8], at: Int) -> Bool {
   0 <= at < text.size and (at == 0 or text[at - 1] == '\n') and text[at..].starts_with("From ")
 }
 
