@@ -9,6 +9,8 @@
 //     The quoted body, and then an empty line.
 //
 // The checksum covers every byte but its own. Date, From and Subject are only for mail programs.
+part proofs/message
+
 import crc
 import time
 import ./quoting { is_separator_at }
@@ -49,6 +51,7 @@ pub fn Event.is_about(self, parcel: Parcel) -> Bool {
 
 fn Event.words(self) -> Text {
   claim is_one_line(result)
+  claim parse_event(result) == self
 
   match self {
     :notice(parcel) => "notice {parcel}"
@@ -97,12 +100,18 @@ fn separator_line(sent: Moment) -> List<u8> {
 
 fn Header.words(self) -> Text {
   claim is_one_line(result)
+  claim if has_four_digit_year(@sent) { parse_header(result) == self } by {
+    number_reads_back(@number, 0)
+    rest = time.format(@sent) + " " + @event.words()
+    cuts_at(result, decimal(@number), ' ', rest)
+    cuts_at(rest, time.format(@sent), ' ', @event.words())
+  }
 
   "{@number} {time.format(@sent)} {@event.words()}"
 }
 
 fn Header.mail_fields(self) -> Text {
-  claim has_no_separator(result) and result.ends_with("\n\n")
+  claim has_no_separator(result) and is_paragraph(result)
 
   "Date: {time.format_http(@sent)}\nFrom: mailroom\nSubject: {@event.subject()}\n\n"
 }
@@ -114,30 +123,39 @@ pub fn encode(header: Header, body: [u8]) -> List<u8> {
   claim result.ends_with("\n")
   claim result.size >= min_bytes
 
-  quoted_body = quoting.quote(body)
-  before = concat([separator_line(header.sent), "\n", field_name])
-  field = " {quoted_body.size} {header.words()}\n"
-  mail = concat([header.mail_fields(), quoted_body, ending(quoted_body)])
-  after = concat([field, mail])
-
-  proof {
-    quoting.no_line_is_a_separator(body)
-    joins_at_line_break(quoted_body, ending(quoted_body))
-    joins_at_line_break(header.mail_fields(), quoted_body + ending(quoted_body))
-    prove has_no_separator(mail)
-    line = field_name + checksum(before, after) + field
-    prove has_no_separator(line)
-    joins_at_line_break(line, mail)
-    follows_separator(separator_line(header.sent), line + mail)
-    prove before + checksum(before, after) + after
-      == separator_line(header.sent) + "\n" + (line + mail)
+  // All of it reads back, as one message.
+  claim if has_four_digit_year(header.sent) {
+    decode(result) is some(found)
+      and found.bytes == result
+      and found.header == header
+      and found.body() == body
   }
 
-  concat([before, checksum(before, after), after])
+  quoted_body = quoting.quote(body)
+  (first_line, words, fields) = (separator_line(header.sent), header.words(), header.mail_fields())
+  before = concat([first_line, "\n", field_name])
+  after = concat([" {quoted_body.size} {words}\n", fields, quoted_body, ending(quoted_body)])
+  text = concat([before, checksum(before, after), after])
+
+  proof {
+    parts = Parts { first_line, words, fields, quoted_body, sum: checksum(before, after) }
+    prove before == parts.before() and after == parts.after()
+    quoting.no_line_is_a_separator(body)
+    has_one_separator(text, parts)
+    quoting.quoting_loses_nothing(body)
+    if has_four_digit_year(header.sent) { decodes(text, parts, before, after) }
+  }
+
+  text
 }
 
 // Returns the message that `text` begins with, or none if it doesn't begin with an intact one.
 pub fn decode(text: [u8]) -> Message? {
+  claim if result is some(found) {
+    found.bytes.is_prefix_of(text) and text.starts_with("From ") and found.bytes.ends_with("\n")
+  }
+
+  if not text.starts_with("From ") { return none }
   field_at = (try text.find('\n')) + 1
   field = try text[field_at..].cut('\n').0.strip_prefix(field_name)
   (stated_checksum, some(after_checksum)) = field.cut(' ') else return none
@@ -147,6 +165,7 @@ pub fn decode(text: [u8]) -> Message? {
   body_end = body_at + try parse_size(body_size)
   quoted_body = try text.slice(body_at, body_end)
   bytes = try text.slice(0, body_end + ending(quoted_body).size)
+  if not bytes.ends_with("\n") { return none }
 
   checksum_at = field_at + field_name.size
   after = try bytes.slice(checksum_at + checksum_digits, bytes.size)
@@ -167,29 +186,7 @@ fn parse_header(words: [u8]) -> Header? {
 
 pub fn parse_size(digits: [u8]) -> Size? { Size.of(try digits.parse_digits(10)) }
 
-spec fn is_one_line(text: [u8]) -> Bool {
-  every byte in text { byte != '\n' }
-}
-
-spec fn has_no_separator(text: [u8]) -> Bool {
-  every at in 0..text.size { not is_separator_at(text, at) }
-}
-
-proof fn joins_at_line_break(first: [u8], second: [u8]) {
-  require has_no_separator(first), has_no_separator(second)
-  require first.ends_with("\n") or second.starts_with("\n")
-  claim has_no_separator(first + second)
-
-  prove every at in 0..first.size + second.size { not is_separator_at(first + second, at) } by {
-    prove not is_separator_at(first, at) and not is_separator_at(second, at - first.size)
-  }
-}
-
-proof fn follows_separator(line: [u8], rest: [u8]) {
-  require line.starts_with("From "), is_one_line(line), has_no_separator(rest)
-  claim every at in 0..line.size + 1 + rest.size {
-    is_separator_at(line + "\n" + rest, at) == (at == 0)
-  } by {
-    prove not is_separator_at(rest, at - line.size - 1)
-  }
+// The time library's claims stop at these years.
+pub spec fn has_four_digit_year(sent: Moment) -> Bool {
+  time.min_millis <= sent.ms() <= time.max_millis
 }

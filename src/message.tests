@@ -58,3 +58,21 @@ test "a message with any one byte changed is refused" {
     bytes[at] = original
   }
 }
+
+test "a message with a date beyond the years 0 to 9999 still reads back" {
+  sent = Moment.from_ms(each(time.min_millis - 1, time.max_millis + 1, 2 * time.max_millis))
+  bytes = encode(Header { ..sample_header(), sent }, "body")
+  expect decode(bytes) is some(found) and found.bytes == bytes
+}
+
+fn with_checksum_mended(text: [u8]) -> List<u8> {
+  at = (text.find_bytes(field_name) else panic("it has no checksum")) + field_name.size
+  (before, after) = (text[..at], text[at + checksum_digits..])
+  concat([before, checksum(before, after), after])
+}
+
+test "even with a good checksum, a message needs its separator and its last line break" {
+  expect decode(with_checksum_mended(sample().replace("Shelf", "Floor"))) is not none
+  expect decode(with_checksum_mended(sample()[1..])) is none
+  expect decode(with_checksum_mended(sample().replace("Ltd\n\n", "Ltd\n>"))) is none
+}
