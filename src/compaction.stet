@@ -4,7 +4,7 @@
 // appended meanwhile is copied to the draft as it is, the last of it under the lock.
 import file_changes
 import io
-import ./entries { Entry }
+import ./entries { Entry, Scan }
 import ./history { History, Staged }
 import ./mailbox { Mailbox, Snapshot }
 import ./message { Header }
@@ -73,27 +73,25 @@ fn rewrite(box: Mailbox, folder: History, snapshot: Snapshot, plan: Plan) -> Rep
   Report { kept, retired, caught_up: draft.caught_up, history_path: staged.path }
 }
 
-fn Plan.keeps(self, at: Size, entry: Entry) -> Bool {
-  match entry {
-    :intact(found) => @shelf.needs(at, found.header.event)
-    :unreadable(_) => not @retires_unreadable
-  }
+fn Plan.keeps(self, entry: Entry) -> Bool {
+  header = entry.header() else return not @retires_unreadable
+  @shelf.needs(entry.at, header.event)
 }
 
 // Writes each entry to one of the two files, and returns what was kept and what was retired.
 fn sort_into(staged: Staged, snapshot: Snapshot, plan: Plan) -> (Tally, Tally) {
-  var kept = Tally {}, retired = Tally {}
+  var kept = Tally {}, retired = Tally {}, scan = Scan(snapshot.file, 0, snapshot.size)
   file_changes.write_from(staged.draft, 0, draft => {
     file_changes.write_from(staged.pending, 0, pending => {
-      entries.scan(snapshot.file, 0, snapshot.size, (at, entry) => {
-        if plan.keeps(at, entry) {
-          draft.add(entry.bytes())
+      while scan.next() is some(entry) {
+        if plan.keeps(entry) {
+          draft.add(scan.bytes())
           kept.count(entry)
         } else {
-          pending.add(entry.bytes())
+          pending.add(scan.bytes())
           retired.count(entry)
         }
-      })
+      }
     })
   })
 
@@ -118,10 +116,11 @@ fn Draft.get_close(edit self, box: Mailbox, source: io.File) {
 
 fn Draft.catch_up(edit self, source: io.File, size: Size) {
   file_changes.write_from(@file, @file.size(), writer => {
-    entries.scan(source, @copied_to, size, (_, entry) => {
-      writer.add(entry.bytes())
+    var scan = Scan(source, @copied_to, size)
+    while scan.next() is some(entry) {
+      writer.add(scan.bytes())
       @caught_up.count(entry)
-    })
+    }
   })
 
   @copied_to = size

@@ -1,6 +1,6 @@
 // Adds messages to a mailbox. Each is durable by the time that its header is returned.
 import io
-import ./entries
+import ./entries { Scan }
 import ./mailbox { Mailbox }
 import ./message { Event, Header, Parcel }
 import ./shelf { Shelf }
@@ -40,11 +40,12 @@ fn turn_for_waiting(box: Mailbox, parcel: Parcel) -> io.Appender {
 }
 
 fn record_parcel(edit shelf: Shelf, parcel: Parcel, file: io.File, from: Size, to: Size) {
-  entries.scan(file, from, to, (at, entry) => {
-    if entry is :intact(found) and found.header.event.is_about(parcel) {
-      shelf.record(at, found.header.event, found.header.sent)
+  var scan = Scan(file, from, to)
+  while scan.next() is some(entry) {
+    if entry.header() is some(header) and header.event.is_about(parcel) {
+      shelf.record(entry.at, header.event, header.sent)
     }
-  })
+  }
 }
 
 fn append(box: Mailbox, take turn: io.Appender, event: Event, body: [u8]) -> Header {

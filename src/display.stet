@@ -2,7 +2,7 @@
 import printf
 import time
 import ./compaction { Report }
-import ./message { Header, Message }
+import ./message { Header }
 import ./shelf { Shelf }
 import ./tally { Tally }
 
@@ -11,9 +11,9 @@ fn timestamp(moment: Moment) -> Text { time.Timestamp.of(moment).format_fixed(0)
 pub fn receipt(header: Header) -> Text { "#{header.number} {header.event.subject()}" }
 
 // The body is indented, so that none of its lines can pass for a heading.
-pub fn full_text(found: Message) -> Text {
-  var text = "{receipt(found.header)} ({timestamp(found.header.sent)})\n"
-  for line in found.body().utf8_lossy().lines() {
+pub fn full_text(header: Header, body: [u8]) -> Text {
+  var text = "{receipt(header)} ({timestamp(header.sent)})\n"
+  for line in body.utf8_lossy().lines() {
     safe = line.split('\t').map(cell => printf.replace_control_chars(cell)).join("\t")
     text.add("    {safe}\n")
   }

@@ -1,57 +1,106 @@
 // Splits a mailbox file into entries, with only one of them in memory at a time.
 import io
-import streams
 import ./message { Header, Message }
+import ./pieces { Cursor, piece_at, reads_as }
+import ./quoting { is_separator_at }
 
-// Every byte of a mailbox is in exactly one entry. Unreadable text may be what a crash left of a
-// delivery, a damaged message or another program's mail.
-pub type Entry = intact(Message) | unreadable([u8])
+// Every byte of a mailbox is in exactly one entry. One that isn't an intact message is unreadable
+// text, which may be what a crash left of a delivery, a damaged message or another program's mail.
+pub data Entry { at: Size, end: Size, intact: Message? }
+
+// A pass over a file's entries, which has got as far as `at`. The cursor stays at the start of the
+// latest entry, so that it still has that entry's bytes.
+pub type Scan { pub readonly file: read io.File, pub readonly at: Size, cursor: Cursor }
+  claim @cursor.at <= @at <= @cursor.at + @cursor.buffered().size
 
 pub data Found { header: Header, end: Size }
 
-const separator = "\nFrom "
 const first_window_bytes = 8192
 
-pub fn Entry.bytes(self) -> [u8] {
-  match self {
-    :intact(found) => found.bytes
-    :unreadable(bytes) => bytes
-  }
+pub fn Entry.size(self) -> Size { @end - @at }
+
+pub fn Entry.header(self) -> read Header? {
+  if @intact is some(found) { found.header } else { none }
 }
 
-// Visits each entry between two offsets, with the offset at which it starts. Both are sizes that
-// the file has had, so it fails with `changed` if something has cut the file.
-pub fn scan<E>(file: io.File, from: Size, to: Size, visit: fn(Size, Entry) fails E | io.Error) {
-  if to < from { fail file.error(:changed) }
+// The header of the intact message that starts at this offset, if one does.
+pub spec fn header_at(contents: [u8], at: Int) -> Header? {
+  opaque
 
-  // The first `searched` bytes of the buffer begin no separator, so a long body is searched once.
-  var input = streams.Buffer.starting_at(from), searched = 0
-  file.read_with(at: from, max_bytes: to - from, chunk => {
-    input.push(chunk)
-    while input.buffered()[searched..].find_bytes(separator) is some(offset) {
-      size = searched + offset + 1
-      visit_piece(input.position(), input.buffered()[..size], visit)
-      input.skip(size)
-      searched = 0
+  claim if result is not none { is_separator_at(contents, at) }
+
+  if not is_separator_at(contents, at) or contents.size > Size.max_items() { return none }
+  message.decode(piece_at(contents, at))?.header
+}
+
+// Whether a scan that starts here sees the same messages as one from the file's start.
+pub spec fn is_boundary(contents: [u8], at: Int) -> Bool {
+  at == 0 or at == contents.size or contents.get(at - 1) == '\n'
+}
+
+// No message starts further inside it. At a boundary, it's intact just if a message starts there.
+pub spec fn Entry.is_in(self, contents: [u8]) -> Bool {
+  is_boundary(contents, @end)
+    and (not is_boundary(contents, @at) or @intact?.header == header_at(contents, @at))
+    and every inner in @at + 1..@end { header_at(contents, inner) is none }
+}
+
+pub spec fn Scan.follows(self, contents: [u8]) -> Bool { @cursor.follows(contents) }
+
+// Both offsets are sizes that the file has had, so this and `next` fail with `changed` if something
+// has cut the file.
+pub fn Scan.new(file: io.File, at: Size, end: Size) -> Scan {
+  if end < at { fail file.error(:changed) }
+  Scan { file, at, cursor: Cursor(at, end) }
+}
+
+// The bytes of the latest entry.
+pub fn Scan.bytes(self) -> [u8] { @cursor.buffered()[..@at - @cursor.at] }
+
+pub fn Scan.next(edit self) -> Entry? {
+  claim never uses files except [io.File.read_exact]
+  claim identical(@file, old @file)
+
+  // The entries are the file's bytes, each once and in order. No message is passed over or made up.
+  claim if succeeds {
+    if result is some(entry) {
+      entry.at == old @at and entry.end == @at and old @at < @at
+    } else {
+      @at == old @at
     }
-
-    searched = max(input.size() - separator.size, 0)
-  })
-
-  if input.end_position() != to { fail file.error(:changed) }
-  visit_piece(input.position(), input.buffered(), visit)
-}
-
-// A piece runs from one separator to the next. It may have more than a message in it, since a
-// crash can stop the next delivery before that has written its separator.
-fn visit_piece<E>(at: Size, piece: [u8], visit: fn(Size, Entry) fails E) {
-  var used = 0
-  if message.decode(piece) is some(found) {
-    used = found.bytes.size
-    visit(at, :intact(found))
   }
 
-  if used < piece.size { visit(at + used, :unreadable(piece[used..])) }
+  claim every contents: List<u8> {
+    if succeeds and reads_as(@file, contents) and (old self).follows(contents) {
+      @follows(contents)
+        and if result is some(entry) {
+          @bytes() == contents[entry.at..entry.end] and entry.is_in(contents)
+        } else {
+          @at == contents.size
+        }
+    }
+  }
+
+  @cursor.skip(@at - @cursor.at)
+  if @at == @cursor.end { return none }
+
+  piece_size = @cursor.read_piece(@file)
+  entry = first_entry(@at, @cursor.buffered()[..piece_size])
+  @at = entry.end
+  entry
+}
+
+// A piece may have more than a message in it, since a crash can stop the next delivery before that
+// has written its separator.
+fn first_entry(at: Size, piece: [u8]) -> Entry {
+  require not piece.is_empty()
+  claim result.at == at and at < result.end <= at + piece.size
+  claim every contents: List<u8> {
+    if at < contents.size and piece == piece_at(contents, at) { result.is_in(contents) }
+  }
+
+  intact = message.decode(piece)
+  Entry { at, end: at + (intact?.size else piece.size), intact }
 }
 
 // Finds the last message before `end` that's wanted, reading little more than what follows it.
@@ -59,14 +108,14 @@ pub fn find_last(file: io.File, end: Size, is_wanted: fn(Header) -> Bool) -> Fou
   var window = first_window_bytes
   loop {
     from = max(end - window, 0)
-    var last: Found? = none
-    scan(file, from, end, (at, entry) => {
+    var last: Found? = none, scan = Scan(file, from, end)
+    while scan.next() is some(entry) {
       // A window may open just after the '>' of a message that's quoted in another's body.
-      starts_a_line = at == 0 or at > from
-      if starts_a_line and entry is :intact(found) and is_wanted(found.header) {
-        last = Found { header: found.header, end: at + found.bytes.size }
+      starts_a_line = entry.at == 0 or entry.at > from
+      if starts_a_line and entry.header() is some(header) and is_wanted(header) {
+        last = Found { header, end: entry.end }
       }
-    })
+    }
 
     if last is not none or from == 0 { return last }
     window *= 2

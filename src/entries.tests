@@ -13,12 +13,13 @@ fn file_of(contents: [u8]) -> io.File {
 
 // Returns the intact messages' numbers, and checks that the entries add up to the file.
 fn numbers_in(contents: [u8]) -> List<Size> {
-  var numbers = List<Size>(), joined = List<u8>()
-  scan(file_of(contents), 0, contents.size, (at, entry) => {
-    expect at == joined.size
-    joined.extend(entry.bytes())
-    if entry is :intact(found) { numbers.push(found.header.number) }
-  })
+  file = file_of(contents)
+  var numbers = List<Size>(), joined = List<u8>(), scan = Scan(file, 0, contents.size)
+  while scan.next() is some(entry) {
+    expect entry.at == joined.size
+    joined.extend(scan.bytes())
+    if entry.header() is some(header) { numbers.push(header.number) }
+  }
 
   expect joined == contents
   numbers
@@ -60,8 +61,10 @@ test "a separator is found where it spans two reads" {
 }
 
 test "a file that has been cut is reported" {
-  expect scan(file_of("short"), 100, 5, (_, _) => {}) fails io.Error { reason: :changed, .. }
-  expect scan(file_of("short"), 0, 100, (_, _) => {}) fails io.Error { reason: :changed, .. }
+  file = file_of("short")
+  expect Scan(file, 100, 5) fails io.Error { reason: :changed, .. }
+  var scan = Scan(file, 0, 100)
+  expect scan.next() fails io.Error { reason: :changed, .. }
 }
 
 test "find_last looks past a long message" {

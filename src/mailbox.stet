@@ -3,7 +3,7 @@
 // A mailbox file is only appended to, by a writer that holds its exclusive flock. So the bytes
 // that it had between two writers' turns never change, and can be read without the lock.
 import io
-import ./entries
+import ./entries { Scan }
 import ./history
 import ./message
 import ./shelf { Shelf }
@@ -71,13 +71,11 @@ pub fn Mailbox.last_number(self, file: io.File, size: Size) -> Size {
 }
 
 pub fn Snapshot.survey(self) -> Survey {
-  var survey = Survey { shelf: Shelf.new() }
-  entries.scan(@file, 0, @size, (at, entry) => {
+  var survey = Survey { shelf: Shelf.new() }, scan = Scan(@file, 0, @size)
+  while scan.next() is some(entry) {
     survey.tally.count(entry)
-    if entry is :intact(found) {
-      survey.shelf.record(at, found.header.event, found.header.sent)
-    }
-  })
+    if entry.header() is some(header) { survey.shelf.record(entry.at, header.event, header.sent) }
+  }
 
   survey
 }

@@ -24,7 +24,14 @@ pub type Event = notice(Parcel) | reminder(Parcel) | collected(Parcel) | compact
 // Numbers rise through a mailbox. Unlike offsets, they don't change when it's compacted.
 pub data Header { number: Size, sent: Moment, event: Event }
 
-pub type Message { pub readonly header: Header, pub readonly bytes: [u8], quoted_body: [u8] }
+// Its offsets are in the text that it was decoded from.
+pub type Message {
+  pub readonly header: Header,
+  pub readonly size: Size,
+  body_at: Size,
+  body_end: Size,
+}
+  claim @body_at <= @body_end < @size
 
 pub const min_bytes = 150  // No message is shorter.
 
@@ -73,7 +80,11 @@ fn parse_event(words: [u8]) -> Event? {
   }
 }
 
-pub fn Message.body(self) -> List<u8> { quoting.unquote(@quoted_body) }
+pub fn Message.body(self, text: [u8]) -> List<u8> {
+  require text.size >= @size
+
+  quoting.unquote(text[@body_at..@body_end])
+}
 
 // What follows a body, so that the message ends in an empty line.
 fn ending(body: [u8]) -> Str {
@@ -126,9 +137,9 @@ pub fn encode(header: Header, body: [u8]) -> List<u8> {
   // All of it reads back, as one message.
   claim if has_four_digit_year(header.sent) {
     decode(result) is some(found)
-      and found.bytes == result
+      and found.size == result.size
       and found.header == header
-      and found.body() == body
+      and found.body(result) == body
   }
 
   quoted_body = quoting.quote(body)
@@ -152,7 +163,7 @@ pub fn encode(header: Header, body: [u8]) -> List<u8> {
 // Returns the message that `text` begins with, or none if it doesn't begin with an intact one.
 pub fn decode(text: [u8]) -> Message? {
   claim if result is some(found) {
-    found.bytes.is_prefix_of(text) and text.starts_with("From ") and found.bytes.ends_with("\n")
+    text.starts_with("From ") and text.get(found.size - 1) == '\n'
   }
 
   if not text.starts_with("From ") { return none }
@@ -171,7 +182,7 @@ pub fn decode(text: [u8]) -> Message? {
   after = try bytes.slice(checksum_at + checksum_digits, bytes.size)
   if stated_checksum != checksum(bytes[..checksum_at], after).bytes { return none }
 
-  Message { header: try parse_header(header), bytes, quoted_body }
+  Message { header: try parse_header(header), size: bytes.size, body_at, body_end }
 }
 
 fn parse_header(words: [u8]) -> Header? {

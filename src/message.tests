@@ -38,8 +38,8 @@ test "a message reads back exactly, whatever follows it" (
   text = bytes + rest
   expect decode(text) is some(found)
     and found.header == header
-    and found.body() == body
-    and found.bytes == bytes
+    and found.body(text) == body
+    and found.size == bytes.size
 }
 
 test "a message that's cut short is refused" {
@@ -62,7 +62,7 @@ test "a message with any one byte changed is refused" {
 test "a message with a date beyond the years 0 to 9999 still reads back" {
   sent = Moment.from_ms(each(time.min_millis - 1, time.max_millis + 1, 2 * time.max_millis))
   bytes = encode(Header { ..sample_header(), sent }, "body")
-  expect decode(bytes) is some(found) and found.bytes == bytes
+  expect decode(bytes) is some(found) and found.size == bytes.size
 }
 
 fn with_checksum_mended(text: [u8]) -> List<u8> {

@@ -4,7 +4,7 @@
 // a compaction has no places to move.
 import io
 import ./display
-import ./entries
+import ./entries { Scan }
 import ./mailbox { Mailbox, Name, Snapshot }
 import ./message
 
@@ -22,16 +22,20 @@ pub fn print_unread(box: Mailbox, reader: Name) -> Size {
   snapshot = box.snapshot()
   start = offset_after(snapshot, place) else fail lost_place(folder)
 
-  var reached = place, unreadable_bytes = 0
-  io.with_stdout(add => entries.scan(snapshot.file, start, snapshot.size, (_, entry) => {
-    match entry {
-      :intact(found) => {
-        if found.header.event is not :compacted { add(display.full_text(found)) }
+  var reached = place, unreadable_bytes = 0, scan = Scan(snapshot.file, start, snapshot.size)
+  io.with_stdout(
+    add => while scan.next() is some(entry) {
+      if entry.intact is some(found) {
+        if found.header.event is not :compacted {
+          add(display.full_text(found.header, found.body(scan.bytes())))
+        }
+
         reached = found.header.number
+      } else {
+        unreadable_bytes += entry.size()
       }
-      :unreadable(bytes) => unreadable_bytes += bytes.size
     }
-  }))
+  )
 
   if reached != place {
     // A deliverer may have been killed before its sync. If a power cut then took its message, the

@@ -11,17 +11,17 @@ pub data Tally {
 }
 
 pub fn Tally.count(edit self, entry: Entry) {
-  match entry {
-    :unreadable(bytes) => @unreadable_bytes += bytes.size
-    :intact(found) => {
-      match found.header.event {
-        :notice(_) => @notices += 1
-        :reminder(_) => @reminders += 1
-        :collected(_) => @marks += 1
-        :compacted => return
-      }
-
-      @message_bytes += found.bytes.size
-    }
+  header = entry.header() else {
+    @unreadable_bytes += entry.size()
+    return
   }
+
+  match header.event {
+    :notice(_) => @notices += 1
+    :reminder(_) => @reminders += 1
+    :collected(_) => @marks += 1
+    :compacted => return
+  }
+
+  @message_bytes += entry.size()
 }

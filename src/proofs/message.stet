@@ -77,9 +77,9 @@ proof fn decodes(text: [u8], parts: Parts, before: [u8], after: [u8]) {
   require parts.make_up(text), before == parts.before(), after == parts.after()
   require parts.sum == checksum(before, after), parse_header(parts.words) is not none
   claim decode(text) is some(found)
-    and found.bytes == text
+    and found.size == text.size
     and found.header == parse_header(parts.words)
-    and found.quoted_body == parts.quoted_body
+    and text.slice(found.body_at, found.body_end) == some(parts.quoted_body)
 
   Parts { first_line, sum, words, fields, quoted_body } = parts
   mail = fields + parts.padded_body()
