@@ -2,13 +2,12 @@
 //
 // It sorts a snapshot into a draft and a history file with no lock on the mailbox. Whatever is
 // appended meanwhile is copied to the draft as it is, the last of it under the lock.
-import file_changes
 import io
-import ./entries { Entry, Scan }
+import ./copying { Plan }
+import ./entries
 import ./history { History, Staged }
 import ./mailbox { Mailbox, Snapshot }
 import ./message { Header }
-import ./shelf { Shelf }
 import ./tally { Tally }
 
 // `caught_up` arrived during the run, and is in the mailbox along with `kept`.
@@ -19,10 +18,6 @@ pub data Report {
   history_path: Text? = none,
 }
 
-// What stays in the mailbox. Unreadable text may be the damaged notice of an uncollected parcel, so
-// it leaves only if the operator asks.
-type Plan { shelf: Shelf, retires_unreadable: Bool }
-
 // The new mailbox. It stands for the first `copied_to` bytes of the old one.
 type Draft { file: io.File, copied_to: Size, caught_up: Tally = Tally {} }
 
@@ -31,6 +26,13 @@ const close_behind_bytes = 64 << 10
 const max_unlocked_rounds = 8
 
 pub fn compact(box: Mailbox, retires_unreadable: Bool) -> Report {
+  // The copying pass asks a shelf that was told of exactly the messages that it copies.
+  claim before copying.sort_into(_, snapshot, plan) {
+    plan.retires_unreadable == retires_unreadable and every contents: List<u8> {
+      if snapshot.holds(contents) { plan.shelf.was_told_of(contents, snapshot.size) }
+    }
+  }
+
   folder = history.open(box)
   snapshot = box.snapshot()
   survey = snapshot.survey()
@@ -57,11 +59,11 @@ fn rewrite(box: Mailbox, folder: History, snapshot: Snapshot, plan: Plan) -> Rep
       }
   }
 
-  claim before io.File.sync(_) { sort_into returned _ }
+  claim before io.File.sync(_) { copying.sort_into returned _ }
 
   through = box.last_number(snapshot.file, snapshot.size)
   staged = folder.stage(box, through)
-  (kept, retired) = sort_into(staged, snapshot, plan)
+  (kept, retired) = copying.sort_into(staged, snapshot, plan)
   add_record(staged.draft, through, staged.path)
   staged.pending.sync()
   staged.draft.sync()
@@ -71,31 +73,6 @@ fn rewrite(box: Mailbox, folder: History, snapshot: Snapshot, plan: Plan) -> Rep
   draft.lock_and_swap(box, snapshot.file)
   snapshot.file.unlock()
   Report { kept, retired, caught_up: draft.caught_up, history_path: staged.path }
-}
-
-fn Plan.keeps(self, entry: Entry) -> Bool {
-  header = entry.header() else return not @retires_unreadable
-  @shelf.needs(entry.at, header.event)
-}
-
-// Writes each entry to one of the two files, and returns what was kept and what was retired.
-fn sort_into(staged: Staged, snapshot: Snapshot, plan: Plan) -> (Tally, Tally) {
-  var kept = Tally {}, retired = Tally {}, scan = Scan(snapshot.file, 0, snapshot.size)
-  file_changes.write_from(staged.draft, 0, draft => {
-    file_changes.write_from(staged.pending, 0, pending => {
-      while scan.next() is some(entry) {
-        if plan.keeps(entry) {
-          draft.add(scan.bytes())
-          kept.count(entry)
-        } else {
-          pending.add(scan.bytes())
-          retired.count(entry)
-        }
-      }
-    })
-  })
-
-  (kept, retired)
 }
 
 // The record repeats the snapshot's last number, so numbering goes on even if that was retired.
@@ -115,14 +92,13 @@ fn Draft.get_close(edit self, box: Mailbox, source: io.File) {
 }
 
 fn Draft.catch_up(edit self, source: io.File, size: Size) {
-  file_changes.write_from(@file, @file.size(), writer => {
-    var scan = Scan(source, @copied_to, size)
-    while scan.next() is some(entry) {
-      writer.add(scan.bytes())
-      @caught_up.count(entry)
-    }
-  })
+  claim never uses files except [copying.append_to]
+  claim identical(@file, old @file), copying.append_to.calls.size <= 1
+  claim if succeeds {
+    copying.append_to(@file, source, old @copied_to, size) returned _ and @copied_to == size
+  }
 
+  copying.append_to(@file, source, @copied_to, size, edit @caught_up)
   @copied_to = size
 }
 

@@ -23,27 +23,33 @@ pub fn Entry.header(self) -> read Header? {
   if @intact is some(found) { found.header } else { none }
 }
 
-// The header of the intact message that starts at this offset, if one does.
-pub spec fn header_at(contents: [u8], at: Int) -> Header? {
+// The intact message that starts at this offset, if one does.
+pub spec fn message_at(contents: [u8], at: Int) -> Message? {
   opaque
 
   claim if result is not none { is_separator_at(contents, at) }
 
   if not is_separator_at(contents, at) or contents.size > Size.max_items() { return none }
-  message.decode(piece_at(contents, at))?.header
+  message.decode(piece_at(contents, at))
 }
+
+pub spec fn header_at(contents: [u8], at: Int) -> Header? { message_at(contents, at)?.header }
 
 // Whether a scan that starts here sees the same messages as one from the file's start.
 pub spec fn is_boundary(contents: [u8], at: Int) -> Bool {
   at == 0 or at == contents.size or contents.get(at - 1) == '\n'
 }
 
-// No message starts further inside it. At a boundary, it's intact just if a message starts there.
+// No message starts further inside it. At a boundary, it's intact just if a message starts there,
+// and then it's the whole of that message.
 pub spec fn Entry.is_in(self, contents: [u8]) -> Bool {
   is_boundary(contents, @end)
-    and (not is_boundary(contents, @at) or @intact?.header == header_at(contents, @at))
-    and every inner in @at + 1..@end { header_at(contents, inner) is none }
+    and (not is_boundary(contents, @at) or @intact == message_at(contents, @at))
+    and (if @intact is some(found) { @end == @at + found.size })
+    and every inner in @at + 1..@end { message_at(contents, inner) is none }
 }
+
+pub spec fn Scan.end(self) -> Int { @cursor.end }
 
 pub spec fn Scan.follows(self, contents: [u8]) -> Bool { @cursor.follows(contents) }
 
@@ -59,14 +65,14 @@ pub fn Scan.bytes(self) -> [u8] { @cursor.buffered()[..@at - @cursor.at] }
 
 pub fn Scan.next(edit self) -> Entry? {
   claim never uses files except [io.File.read_exact]
-  claim identical(@file, old @file)
+  claim identical(@file, old @file) and @end() == (old self).end()
 
   // The entries are the file's bytes, each once and in order. No message is passed over or made up.
   claim if succeeds {
     if result is some(entry) {
       entry.at == old @at and entry.end == @at and old @at < @at
     } else {
-      @at == old @at
+      @at == old @at and @at == @end()
     }
   }
 

@@ -3,9 +3,10 @@
 // A mailbox file is only appended to, by a writer that holds its exclusive flock. So the bytes
 // that it had between two writers' turns never change, and can be read without the lock.
 import io
-import ./entries { Scan }
+import ./entries { Scan, is_boundary }
 import ./history
 import ./message
+import ./pieces { reads_as }
 import ./shelf { Shelf }
 import ./tally { Tally }
 
@@ -70,9 +71,27 @@ pub fn Mailbox.last_number(self, file: io.File, size: Size) -> Size {
   known + (size - (last?.end else 0)).ceil_div(message.min_bytes)
 }
 
+pub spec fn Snapshot.holds(self, contents: [u8]) -> Bool {
+  contents.size == @size and reads_as(@file, contents)
+}
+
 pub fn Snapshot.survey(self) -> Survey {
+  claim never uses files except [files.read]
+  claim every contents: List<u8> {
+    if succeeds and @holds(contents) { result.shelf.was_told_of(contents, @size) }
+  }
+
   var survey = Survey { shelf: Shelf.new() }, scan = Scan(@file, 0, @size)
   while scan.next() is some(entry) {
+    invariant identical(scan.file, @file)
+    invariant every contents: List<u8> {
+      if @holds(contents) {
+        scan.follows(contents)
+          and is_boundary(contents, scan.at)
+          and survey.shelf.was_told_of(contents, scan.at)
+      }
+    }
+
     survey.tally.count(entry)
     if entry.header() is some(header) { survey.shelf.record(entry.at, header.event, header.sent) }
   }

@@ -1,4 +1,5 @@
 // Works out which parcels are still waiting, from a mailbox's messages in order.
+import ./entries { header_at }
 import ./message { Event, Parcel }
 
 // `first_at` is the offset of the parcel's first message since it was last collected.
@@ -26,6 +27,16 @@ pub spec fn is_uncollected(recorded: [Recorded], past: Recorded) -> Bool {
     }
     :collected(_) | :compacted => false
   }
+}
+
+// It has been told of every message that starts before `end`, and of nothing that isn't there.
+pub spec fn Shelf.was_told_of(self, contents: [u8], end: Size) -> Bool {
+  (every past in @recorded { header_at(contents, past.at)?.event == past.event })
+    and every at in 0..end {
+      if header_at(contents, at) is some(header) {
+        @recorded.has(Recorded { at, event: header.event })
+      }
+    }
 }
 
 fn is_on_shelf(parcels: Map<Parcel, Waiting>, at: Size, event: Event) -> Bool {

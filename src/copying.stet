@@ -1,0 +1,162 @@
+// Copies a mailbox's entries to a compaction's new files.
+import file_changes { Writer }
+import io
+import ./entries { Entry, Scan, header_at, is_boundary }
+import ./history { Staged }
+import ./mailbox { Snapshot }
+import ./pieces { reads_as }
+import ./shelf { Shelf }
+import ./tally { Tally }
+
+// What stays in the mailbox. Unreadable text may be the damaged notice of an uncollected parcel, so
+// it leaves only if the operator asks.
+pub data Plan { shelf: Shelf, retires_unreadable: Bool }
+
+// Whether the entry at this offset has to stay, going by the mailbox's bytes alone.
+spec fn must_stay(contents: [u8], at: Int, retires_unreadable: Bool) -> Bool {
+  opaque
+
+  header = header_at(contents, at) else return not retires_unreadable
+  match header.event {
+    :notice(parcel) | :reminder(parcel) => every later in at + 1..contents.size {
+      header_at(contents, later)?.event != :collected(parcel)
+    }
+    :collected(_) | :compacted => false
+  }
+}
+
+// The last entry that was copied ended at this offset, or none has been, and it's the start.
+spec fn has_copied_to(at: Int, start: Int) -> Bool {
+  (copy_entry never called and at == start)
+    or (last copy_entry(entry: latest) returned _ and latest.end == at)
+}
+
+fn Plan.keeps(self, entry: Entry) -> Bool {
+  claim every contents: List<u8> {
+    if @shelf.was_told_of(contents, contents.size)
+        and entry.intact?.header == header_at(contents, entry.at) {
+      result == must_stay(contents, entry.at, @retires_unreadable)
+    }
+  }
+
+  header = entry.header() else return not @retires_unreadable
+  @shelf.needs(entry.at, header.event)
+}
+
+// Writes each entry to one of the two files, and returns what was kept and what was retired.
+pub fn sort_into(staged: Staged, snapshot: Snapshot, plan: Plan) -> (Tally, Tally) {
+  claim never uses files except [file_changes.write_from, sort_entries]
+  claim before sort_entries(source, rule, draft, pending) {
+    identical(source, snapshot)
+      and identical(rule, plan)
+      and draft.name == staged.draft.name
+      and pending.name == staged.pending.name
+  }
+
+  // Making a writer cuts the file.
+  claim before file_changes.write_from(_, _, _) { sort_entries never called }
+  claim if succeeds { sort_entries returned _ and sort_entries.calls.size == 1 }
+
+  var tallies = (Tally {}, Tally {})
+  file_changes.write_from(staged.draft, 0, draft => {
+    file_changes.write_from(staged.pending, 0, pending => {
+      tallies = sort_entries(snapshot, plan, edit draft, edit pending)
+    })
+  })
+
+  tallies
+}
+
+fn sort_entries(
+  snapshot: Snapshot,
+  plan: Plan,
+  edit draft: Writer,
+  edit pending: Writer,
+) -> (Tally, Tally) {
+  claim never uses files except [files.read, copy_entry]
+
+  // It copies all of the snapshot, once and in order.
+  claim before copy_entry(entry, _, _, _) { has_copied_to(entry.at, 0) }
+  claim if succeeds { has_copied_to(snapshot.size, 0) }
+
+  // Each entry goes whole to the draft if it has to stay, and otherwise to the history.
+  claim before copy_entry(entry, bytes, writer, _) {
+    every contents: List<u8> {
+      if snapshot.holds(contents) and plan.shelf.was_told_of(contents, snapshot.size) {
+        stays = must_stay(contents, entry.at, plan.retires_unreadable)
+        entry.is_in(contents)
+          and bytes == contents[entry.at..entry.end]
+          and writer.name == if stays { old draft.name } else { old pending.name }
+      }
+    }
+  }
+
+  var kept = Tally {}, retired = Tally {}, scan = Scan(snapshot.file, 0, snapshot.size)
+  while scan.next() is some(entry) {
+    invariant identical(scan.file, snapshot.file) and has_copied_to(scan.at, 0)
+    invariant draft.name == old draft.name and pending.name == old pending.name
+    invariant every contents: List<u8> {
+      if snapshot.holds(contents) { scan.follows(contents) and is_boundary(contents, scan.at) }
+    }
+
+    if plan.keeps(entry) {
+      copy_entry(entry, scan.bytes(), edit draft, edit kept)
+    } else {
+      copy_entry(entry, scan.bytes(), edit pending, edit retired)
+    }
+  }
+
+  (kept, retired)
+}
+
+// Adds the source's bytes from `start` to `end` to the end of the draft.
+pub fn append_to(draft: io.File, source: io.File, start: Size, end: Size, edit tally: Tally) {
+  claim never uses files except [files.read, file_changes.write_from, copy_entries]
+  claim before file_changes.write_from(file, at, _) {
+    identical(file, draft) and io.File.size(draft) returned at and copy_entries never called
+  }
+
+  claim if succeeds {
+    copy_entries(source, start, end) returned _ and copy_entries.calls.size == 1
+  }
+
+  file_changes.write_from(draft, draft.size(), writer => {
+    copy_entries(source, start, end, edit writer, edit tally)
+  })
+}
+
+fn copy_entries(source: io.File, start: Size, end: Size, edit writer: Writer, edit tally: Tally) {
+  claim never uses files except [files.read, copy_entry]
+
+  // It copies all of those bytes, once and in order.
+  claim before copy_entry(entry, bytes, _, _) {
+    has_copied_to(entry.at, start) and every contents: List<u8> {
+      if contents.size == end and reads_as(source, contents) {
+        bytes == contents[entry.at..entry.end]
+      }
+    }
+  }
+
+  claim if succeeds { has_copied_to(end, start) }
+
+  var scan = Scan(source, start, end)
+  while scan.next() is some(entry) {
+    invariant identical(scan.file, source) and has_copied_to(scan.at, start)
+    invariant every contents: List<u8> {
+      if contents.size == end and reads_as(source, contents) { scan.follows(contents) }
+    }
+
+    copy_entry(entry, scan.bytes(), edit writer, edit tally)
+  }
+}
+
+fn copy_entry(entry: Entry, bytes: [u8], edit writer: Writer, edit tally: Tally) {
+  claim never uses files except [Writer.add]
+  claim writer.name == old writer.name
+  claim if succeeds {
+    Writer.add(_, bytes) returned _ and Writer.add.calls.size == 1
+  }
+
+  writer.add(bytes)
+  tally.count(entry)
+}
