@@ -33,6 +33,20 @@ pub fn compact(box: Mailbox, retires_unreadable: Bool) -> Report {
     }
   }
 
+  // It makes both long passes with no lock on the mailbox.
+  claim before Snapshot.survey(_) { holds_no_file_lock() }
+  claim before copying.sort_into(_, _, _) { holds_no_file_lock() }
+
+  // It takes its snapshot as the only compactor, once the last one's work is settled.
+  claim before Mailbox.snapshot(_) { history.open(box) returned _ }
+  claim never uses files except [
+    files.read,
+    history.open,
+    Mailbox.snapshot,
+    rewrite,
+    History.settle,
+  ]
+
   folder = history.open(box)
   snapshot = box.snapshot()
   survey = snapshot.survey()
@@ -51,15 +65,37 @@ pub fn compact(box: Mailbox, retires_unreadable: Bool) -> Report {
 }
 
 fn rewrite(box: Mailbox, folder: History, snapshot: Snapshot, plan: Plan) -> Report {
+  claim never uses files except [
+    files.read,
+    History.stage,
+    copying.sort_into,
+    add_record,
+    io.File.sync,
+    Mailbox.settled_size,
+    Draft.catch_up,
+    Draft.lock_and_swap,
+    io.File.unlock,
+  ]
+
   // It swaps the staged draft for the file that it read, once what's retired is on the disk.
   claim before Draft.lock_and_swap(draft, _, source) {
     identical(source, snapshot.file)
       and any History.stage(_, _, _) returned files {
-        identical(draft.file, files.draft) and io.File.sync(files.pending) returned _
+        identical(draft.file, files.draft)
+          and copying.sort_into(files, snapshot) returned _
+          and io.File.sync(files.pending) returned _
       }
   }
 
   claim before io.File.sync(_) { copying.sort_into returned _ }
+
+  // The arrivals follow what was kept, and each round of them starts where the last one ended.
+  claim before copying.sort_into(_, _, _) { copying.append_to never called }
+  claim before copying.append_to(draft, source, start, _, _) {
+    identical(source, snapshot.file)
+      and has_caught_up_to(start, snapshot.size)
+      and any History.stage(_, _, _) returned files { identical(draft, files.draft) }
+  }
 
   through = box.last_number(snapshot.file, snapshot.size)
   staged = folder.stage(box, through)
@@ -149,4 +185,13 @@ fn Draft.lock_and_swap(edit self, box: Mailbox, source: io.File) {
   if not box.is_current(source) { fail source.error(:changed) }
   box.room.rename(history.draft_path(box), box.path(), durable: false)
   box.room.sync()
+}
+
+spec fn holds_no_file_lock() -> Bool {
+  after io.File.lock(file, _, _) returned _ { io.File.unlock(file) returned _ }
+}
+
+spec fn has_caught_up_to(at: Int, snapshot_size: Int) -> Bool {
+  (copying.append_to never called and at == snapshot_size)
+    or (last copying.append_to(end: reached) returned _ and reached == at)
 }
