@@ -1,8 +1,9 @@
 // Adds messages to a mailbox. Each is durable by the time that its header is returned.
 import io
-import ./entries { Scan }
+import ./entries { Scan, header_at, numbers_rise }
 import ./mailbox { Mailbox }
 import ./message { Event, Header, Parcel }
+import ./pieces { reads_as }
 import ./shelf { Shelf }
 
 pub data NotWaiting { parcel: Parcel }
@@ -51,6 +52,29 @@ fn record_parcel(edit shelf: Shelf, parcel: Parcel, file: io.File, from: Size, t
 fn append(box: Mailbox, take turn: io.Appender, event: Event, body: [u8]) -> Header {
   claim before io.Appender.sync(_) { io.Appender.add returned _ }
   claim if succeeds { io.Appender.sync returned _ }
+  claim never uses files except [files.read, io.Appender.add, io.Appender.sync]
+
+  // It adds the message that it acknowledges, on a line of its own, and nothing else.
+  claim io.Appender.add.calls.size <= 1
+  claim every contents: List<u8> {
+    if succeeds and contents.size == turn.size and reads_as(turn.file, contents) {
+      result.event == event and any io.Appender.add(_, added) returned _ {
+        added == entries.line_break_after(contents) + message.encode(result, body)
+      }
+    }
+  }
+
+  // If the numbers have risen so far, the new one is above them all.
+  claim every contents: List<u8> {
+    if succeeds
+        and contents.size == turn.size
+        and reads_as(turn.file, contents)
+        and numbers_rise(contents) {
+      every at in 0..contents.size {
+        if header_at(contents, at) is some(header) { header.number < result.number }
+      }
+    }
+  }
 
   header = Header { number: box.last_number(turn.file, turn.size) + 1, sent: Clock.now(), event }
   line_break = entries.missing_line_break(turn.file, turn.size)

@@ -13,7 +13,7 @@ pub data Entry { at: Size, end: Size, intact: Message? }
 pub type Scan { pub readonly file: read io.File, pub readonly at: Size, cursor: Cursor }
   claim @cursor.at <= @at <= @cursor.at + @cursor.buffered().size
 
-pub data Found { header: Header, end: Size }
+pub data Found { header: Header, at: Size, end: Size }
 
 const first_window_bytes = 8192
 
@@ -109,28 +109,101 @@ fn first_entry(at: Size, piece: [u8]) -> Entry {
   Entry { at, end: at + (intact?.size else piece.size), intact }
 }
 
-// Finds the last message before `end` that's wanted, reading little more than what follows it.
-pub fn find_last(file: io.File, end: Size, is_wanted: fn(Header) -> Bool) -> Found? {
+// Numbers never fall through the file. Only a compaction's record repeats one.
+pub spec fn numbers_rise(contents: [u8]) -> Bool {
+  every later_at in 0..contents.size {
+    every at in 0..later_at {
+      if header_at(contents, at) is some(header) and header_at(contents, later_at) is some(later) {
+        header.number < later.number
+          or (header.number == later.number and later.event is :compacted)
+      }
+    }
+  }
+}
+
+// Every message that starts between these offsets has a higher number.
+pub spec fn are_above(contents: [u8], start: Int, end: Int, number: Int) -> Bool {
+  every at in start..end {
+    if header_at(contents, at) is some(header) { header.number > number }
+  }
+}
+
+// It's a message of the file, and no other starts inside it.
+pub spec fn Found.is_in(self, contents: [u8]) -> Bool {
+  header_at(contents, @at) == @header
+    and @at < @end <= contents.size
+    and is_boundary(contents, @end)
+    and every inner in @at + 1..@end { message_at(contents, inner) is none }
+}
+
+// Finds the last message before `end` whose number is at most `highest`, reading little more than
+// what follows it.
+pub fn find_last(file: io.File, end: Size, highest: Int = Int.max_value()) -> Found? {
+  claim never uses files except [files.read]
+  claim every contents: List<u8> {
+    if succeeds and contents.size == end and reads_as(file, contents) {
+      is_last(result, contents, 0, end, highest)
+    }
+  }
+
   var window = first_window_bytes
   loop {
     from = max(end - window, 0)
-    var last: Found? = none, scan = Scan(file, from, end)
-    while scan.next() is some(entry) {
-      // A window may open just after the '>' of a message that's quoted in another's body.
-      starts_a_line = entry.at == 0 or entry.at > from
-      if starts_a_line and entry.header() is some(header) and is_wanted(header) {
-        last = Found { header, end: entry.end }
-      }
-    }
-
+    last = find_last_in_window(file, from, end, highest)
     if last is not none or from == 0 { return last }
     window *= 2
   }
 }
 
+fn find_last_in_window(file: io.File, from: Size, end: Size, highest: Int) -> Found? {
+  spec start = if from == 0 { 0 } else { from + 1 }
+  claim every contents: List<u8> {
+    if succeeds and contents.size == end and reads_as(file, contents) {
+      is_last(result, contents, start, end, highest)
+    }
+  }
+
+  var last: Found? = none, scan = Scan(file, from, end)
+  while scan.next() is some(entry) {
+    invariant identical(scan.file, file) and scan.at >= from and (scan.at > from or last is none)
+    invariant every contents: List<u8> {
+      if contents.size == end and reads_as(file, contents) {
+        scan.follows(contents)
+          and (scan.at == from or is_boundary(contents, scan.at))
+          and is_last(last, contents, start, scan.at, highest)
+      }
+    }
+
+    // A window may open just after the '>' of a message that's quoted in another's body.
+    starts_a_line = entry.at == 0 or entry.at > from
+    if starts_a_line and entry.header() is some(header) and header.number <= highest {
+      last = Found { header, at: entry.at, end: entry.end }
+    }
+  }
+
+  last
+}
+
+spec fn is_last(last: Found?, contents: [u8], start: Int, end: Int, highest: Int) -> Bool {
+  found = last else return are_above(contents, start, end, highest)
+  found.is_in(contents)
+    and found.header.number <= highest
+    and are_above(contents, found.end, end, highest)
+}
+
 // What to write at `end` so that a separator can follow. A crash may have left half a line there.
 pub fn missing_line_break(file: io.File, end: Size) -> Text {
+  claim every contents: List<u8> {
+    if succeeds and contents.size == end and reads_as(file, contents) {
+      result == line_break_after(contents)
+    }
+  }
+
   if end == 0 { return "" }
   last_byte = file.read_exact(end - 1, 1) else fail file.error(:changed)
   if last_byte[0] == '\n' { "" } else { "\n" }
+}
+
+pub spec fn line_break_after(contents: [u8]) -> [u8] {
+  if contents.size == 0 or contents.ends_with("\n") { "" } else { "\n" }
 }

@@ -71,14 +71,14 @@ test "find_last looks past a long message" {
   first = notice(1, "")
   contents = first + notice(2, "x".repeat(3 * first_window_bytes))
   file = file_of(contents)
-  expect find_last(file, contents.size, _ => true)?.end == contents.size
-  expect find_last(file, contents.size, header => header.number == 1)?.end == first.size
-  expect find_last(file, contents.size, _ => false) is none
+  expect find_last(file, contents.size)?.end == contents.size
+  expect find_last(file, contents.size, highest: 1)?.end == first.size
+  expect find_last(file, contents.size, highest: 0) is none
 }
 
 test "find_last isn't fooled by a quoted message at the edge of its window" {
   forged = notice(99, "")
   contents = notice(1, concat([forged, "x".repeat(first_window_bytes - forged.size - 2)]))
   expect contents.last_items(first_window_bytes).starts_with(forged)
-  expect find_last(file_of(contents), contents.size, _ => true)?.header.number == 1
+  expect find_last(file_of(contents), contents.size)?.header.number == 1
 }

@@ -3,7 +3,7 @@
 // A mailbox file is only appended to, by a writer that holds its exclusive flock. So the bytes
 // that it had between two writers' turns never change, and can be read without the lock.
 import io
-import ./entries { Scan, is_boundary }
+import ./entries { Scan, is_boundary, header_at, numbers_rise }
 import ./history
 import ./message
 import ./pieces { reads_as }
@@ -63,7 +63,16 @@ pub fn Mailbox.settled_size(self, file: io.File) -> Size {
 // The highest number that a reader may have seen in the file's first `size` bytes. Unreadable text
 // at their end may once have been messages, so it counts for as many as could fit in it.
 pub fn Mailbox.last_number(self, file: io.File, size: Size) -> Size {
-  last = entries.find_last(file, size, _ => true)
+  claim never uses files except [files.read]
+  claim every contents: List<u8> {
+    if succeeds and contents.size == size and reads_as(file, contents) and numbers_rise(contents) {
+      every at in 0..size {
+        if header_at(contents, at) is some(header) { header.number <= result }
+      }
+    }
+  }
+
+  last = entries.find_last(file, size)
   if last is some(found) and found.end == size { return found.header.number }
 
   // It may also have been a compaction's record, which stood for all the numbers that were retired.

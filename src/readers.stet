@@ -58,7 +58,7 @@ fn load_place(folder: io.Folder) -> Size {
 // Returns where the messages after `place` begin, or none if the mailbox never got that far.
 fn offset_after(snapshot: Snapshot, place: Size) -> Size? {
   if place == 0 { return 0 }
-  seen = entries.find_last(snapshot.file, snapshot.size, header => header.number <= place)
+  seen = entries.find_last(snapshot.file, snapshot.size, highest: place)
   offset = seen?.end else 0
   if offset == snapshot.size and seen?.header.number != place { none } else { offset }
 }
