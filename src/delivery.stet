@@ -1,6 +1,6 @@
 // Adds messages to a mailbox. Each is durable by the time that its header is returned.
 import io
-import ./entries { Scan, header_at, numbers_rise }
+import ./entries { Scan, are_at_most, numbers_rise }
 import ./mailbox { Mailbox }
 import ./message { Event, Header, Parcel }
 import ./pieces { reads_as }
@@ -70,9 +70,7 @@ fn append(box: Mailbox, take turn: io.Appender, event: Event, body: [u8]) -> Hea
         and contents.size == turn.size
         and reads_as(turn.file, contents)
         and numbers_rise(contents) {
-      every at in 0..contents.size {
-        if header_at(contents, at) is some(header) { header.number < result.number }
-      }
+      are_at_most(contents, result.number - 1)
     }
   }
 

@@ -1,4 +1,6 @@
 // Splits a mailbox file into entries, with only one of them in memory at a time.
+part proofs/entries
+
 import io
 import ./message { Header, Message }
 import ./pieces { Cursor, piece_at, reads_as }
@@ -121,6 +123,12 @@ pub spec fn numbers_rise(contents: [u8]) -> Bool {
   }
 }
 
+pub spec fn are_at_most(contents: [u8], number: Int) -> Bool {
+  every at in 0..contents.size {
+    if header_at(contents, at) is some(header) { header.number <= number }
+  }
+}
+
 // Every message that starts between these offsets has a higher number.
 pub spec fn are_above(contents: [u8], start: Int, end: Int, number: Int) -> Bool {
   every at in start..end {
@@ -206,4 +214,44 @@ pub fn missing_line_break(file: io.File, end: Size) -> Text {
 
 pub spec fn line_break_after(contents: [u8]) -> [u8] {
   if contents.size == 0 or contents.ends_with("\n") { "" } else { "\n" }
+}
+
+// Whatever its body is, a message that's added after a whole line is found as exactly one more
+// message, and the earlier ones are found as before.
+pub proof fn appending_adds_one_message(contents: [u8], grown: [u8], header: Header, body: [u8]) {
+  require grown == contents + message.encode(header, body), grown.size <= Size.max_items()
+  require line_break_after(contents) == "", message.has_four_digit_year(header.sent)
+  claim every at in 0..contents.size { message_at(grown, at) == message_at(contents, at) }
+  claim message_at(grown, contents.size) is some(found)
+    and found.header == header
+    and found.size == grown.size - contents.size
+  claim every at in contents.size + 1..grown.size { message_at(grown, at) is none }
+
+  text = message.encode(header, body)
+  prove every at in contents.size..grown.size {
+    is_separator_at(grown, at) == (at == contents.size)
+  } by {
+    prove is_separator_at(grown, at) == is_separator_at(text, at - contents.size)
+  }
+
+  prove is_separator_at(grown, contents.size)
+  prove piece_at(grown, contents.size) == text
+  prove every at in 0..contents.size { message_at(grown, at) == message_at(contents, at) } by {
+    earlier_message_is_unchanged(contents, grown, at)
+  }
+}
+
+// So numbers go on rising if each new message's is above all the others.
+pub proof fn appending_keeps_numbers_rising(
+  contents: [u8],
+  grown: [u8],
+  header: Header,
+  body: [u8],
+) {
+  require grown == contents + message.encode(header, body), grown.size <= Size.max_items()
+  require line_break_after(contents) == "", message.has_four_digit_year(header.sent)
+  require numbers_rise(contents), are_at_most(contents, header.number - 1)
+  claim numbers_rise(grown)
+
+  appending_adds_one_message(contents, grown, header, body)
 }

@@ -3,7 +3,7 @@
 // A mailbox file is only appended to, by a writer that holds its exclusive flock. So the bytes
 // that it had between two writers' turns never change, and can be read without the lock.
 import io
-import ./entries { Scan, is_boundary, header_at, numbers_rise }
+import ./entries { Scan, are_at_most, is_boundary, numbers_rise }
 import ./history
 import ./message
 import ./pieces { reads_as }
@@ -66,9 +66,7 @@ pub fn Mailbox.last_number(self, file: io.File, size: Size) -> Size {
   claim never uses files except [files.read]
   claim every contents: List<u8> {
     if succeeds and contents.size == size and reads_as(file, contents) and numbers_rise(contents) {
-      every at in 0..size {
-        if header_at(contents, at) is some(header) { header.number <= result }
-      }
+      are_at_most(contents, result)
     }
   }
 
