@@ -57,6 +57,17 @@ test "numbers don't go back if a compaction's record is damaged" with scenarios 
   })
 }
 
+test "numbers don't go back if the record of an interrupted compaction is damaged" with scenarios {
+  with_mailroom(() => {
+    fill_mailbox()
+    run_all(["collect sales B", "read sales ann"])
+    _ = simulate(() => run_command("compact sales"))
+    write_file("sales.mbox", stored().replace("was compacted", "was damaged"))
+    run_all(["deliver sales C"])
+    expect output_of("read sales ann").contains("Parcel C")
+  })
+}
+
 test "unreadable text is kept, and reported" with scenarios {
   with_mailroom(() => {
     fill_mailbox()

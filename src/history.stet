@@ -24,17 +24,22 @@ pub fn draft_path(box: Mailbox) -> Text { ".{box.department}.draft" }
 
 fn Batch.file_name(self) -> Text { "{@run.zero_pad(6)}-through-{@through}.mbox" }
 
-fn batches(folder: io.Folder) -> List<Batch> {
-  folder.list_names().filter_map(name => {
+fn batches(names: [Text]) -> List<Batch> {
+  names.filter_map(name => {
     (run, through) = (try name.strip_suffix(".mbox")).cut_text("-through-")
     Batch { run: try message.parse_size(run), through: try message.parse_size(try through) }
   })
 }
 
-// The highest message number that any run has seen, or 0 if there has been none.
+// The highest message number that any committed run has seen, or 0 if there has been none.
 pub fn last_number(box: Mailbox) -> Size {
   folder = box.room.subfolder(folder_path(box)) catch io.Error { reason: :missing, .. } { return 0 }
-  batches(folder).map(batch => batch.through).max() else 0
+  var names = folder.list_names()
+  if not box.room.exists(draft_path(box)) {
+    names = names.map(name => Text(name.trim_suffix(pending_suffix)))
+  }
+
+  batches(names).map(batch => batch.through).max() else 0
 }
 
 // Waits for any other compactor, and settles what an interrupted one left.
@@ -64,7 +69,7 @@ pub fn History.stage(self, box: Mailbox, through: Size) -> Staged {
     after io.Folder.create_new(folder, _, _, _, _) returned _ { was_synced(folder) }
   }
 
-  last_run = batches(@folder).map(batch => batch.run).max() else 0
+  last_run = batches(@folder.list_names()).map(batch => batch.run).max() else 0
   name = Batch { run: last_run + 1, through }.file_name()
 
   draft = box.room.create_new(draft_path(box), replacing: box.path())
