@@ -24,7 +24,7 @@ test "the numbers of damaged messages aren't used again" with scenarios {
   with_mailroom(() => {
     for parcel in ["A", "B"] { _ = output_of("deliver sales {parcel}") }
     write_file("sales.mbox", stored().replace("arrived", "ARRIVED"))
-    expect output_of("deliver sales C") == "#4 Parcel C has arrived\n"
+    expect output_of("deliver sales C") == "#6 Parcel C has arrived\n"
   })
 }
 

@@ -61,7 +61,7 @@ pub fn Mailbox.settled_size(self, file: io.File) -> Size {
 }
 
 // The highest number that a reader may have seen in the file's first `size` bytes. Unreadable text
-// at their end may once have been messages, so it counts for as many as could fit in it.
+// at their end may once have been messages, so it counts too.
 pub fn Mailbox.last_number(self, file: io.File, size: Size) -> Size {
   claim never uses files except [files.read]
   claim every contents: List<u8> {
@@ -75,7 +75,19 @@ pub fn Mailbox.last_number(self, file: io.File, size: Size) -> Size {
 
   // It may also have been a compaction's record, which stood for all the numbers that were retired.
   known = max(last?.header.number else 0, history.last_number(self))
-  known + (size - (last?.end else 0)).ceil_div(message.min_bytes)
+  known + numbers_hidden_in(size - (last?.end else 0))
+}
+
+// Each message in the text may have used two numbers: its own, and one that it skipped by rounding
+// up for unreadable text before it.
+fn numbers_hidden_in(unreadable_bytes: Size) -> Size {
+  unreadable_bytes.ceil_div(message.min_bytes / 2)
+}
+
+// If a message that skipped ahead is damaged in its turn, its number is still covered.
+pub proof fn skipped_numbers_add_up(before: Size, message_bytes: Size, after: Size, total: Size) {
+  require message_bytes >= message.min_bytes, total == before + message_bytes + after
+  claim numbers_hidden_in(total) >= numbers_hidden_in(before) + 1 + numbers_hidden_in(after)
 }
 
 pub spec fn Snapshot.holds(self, contents: [u8]) -> Bool {
