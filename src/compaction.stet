@@ -29,7 +29,7 @@ pub fn compact(box: Mailbox, retires_unreadable: Bool) -> Report {
   // The copying pass asks a shelf that was told of exactly the messages that it copies.
   claim before copying.sort_into(_, snapshot, plan) {
     plan.retires_unreadable == retires_unreadable and every contents: List<u8> {
-      if snapshot.holds(contents) { plan.shelf.was_told_of(contents, snapshot.size) }
+      if snapshot.holds(contents) { plan.survey.shelf.was_told_of(contents, snapshot.size) }
     }
   }
 
@@ -53,7 +53,7 @@ pub fn compact(box: Mailbox, retires_unreadable: Bool) -> Report {
   has_work = survey.tally.marks > 0 or (retires_unreadable and survey.tally.unreadable_bytes > 0)
   if not has_work { return Report { kept: survey.tally } }
 
-  plan = Plan { shelf: survey.shelf, retires_unreadable }
+  plan = Plan { survey, retires_unreadable }
   report = rewrite(box, folder, snapshot, plan) catch e {
     // This gives the disk's space back. If it fails too, the next run settles.
     folder.settle(box) catch _ {}

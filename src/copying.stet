@@ -3,14 +3,13 @@ import file_changes { Writer }
 import io
 import ./entries { Entry, Scan, header_at, is_boundary }
 import ./history { Staged }
-import ./mailbox { Snapshot }
+import ./mailbox { Snapshot, Survey }
 import ./pieces { reads_as }
-import ./shelf { Shelf }
 import ./tally { Tally }
 
 // What stays in the mailbox. Unreadable text may be the damaged notice of an uncollected parcel, so
 // it leaves only if the operator asks.
-pub data Plan { shelf: Shelf, retires_unreadable: Bool }
+pub data Plan { survey: Survey, retires_unreadable: Bool }
 
 // Whether the entry at this offset has to stay, going by the mailbox's bytes alone.
 spec fn must_stay(contents: [u8], at: Int, retires_unreadable: Bool) -> Bool {
@@ -33,14 +32,14 @@ spec fn has_copied_to(at: Int, start: Int) -> Bool {
 
 fn Plan.keeps(self, entry: Entry) -> Bool {
   claim every contents: List<u8> {
-    if @shelf.was_told_of(contents, contents.size)
+    if @survey.shelf.was_told_of(contents, contents.size)
         and entry.intact?.header == header_at(contents, entry.at) {
       result == must_stay(contents, entry.at, @retires_unreadable)
     }
   }
 
   header = entry.header() else return not @retires_unreadable
-  @shelf.needs(entry.at, header.event)
+  @survey.shelf.needs(entry.at, header.event)
 }
 
 // Writes each entry to one of the two files, and returns what was kept and what was retired.
@@ -82,7 +81,7 @@ fn sort_entries(
   // Each entry goes whole to the draft if it has to stay, and otherwise to the history.
   claim before copy_entry(entry, bytes, writer, _) {
     every contents: List<u8> {
-      if snapshot.holds(contents) and plan.shelf.was_told_of(contents, snapshot.size) {
+      if snapshot.holds(contents) and plan.survey.shelf.was_told_of(contents, snapshot.size) {
         stays = must_stay(contents, entry.at, plan.retires_unreadable)
         entry.is_in(contents)
           and bytes == contents[entry.at..entry.end]
@@ -104,6 +103,11 @@ fn sort_entries(
     } else {
       copy_entry(entry, scan.bytes(), edit pending, edit retired)
     }
+  }
+
+  // A notice that has been repaired since the survey isn't on the shelf, and would be retired.
+  if kept.unreadable_bytes + retired.unreadable_bytes != plan.survey.tally.unreadable_bytes {
+    fail snapshot.file.error(:changed)
   }
 
   (kept, retired)

@@ -103,6 +103,20 @@ test "a mailbox that's restored during the copy isn't replaced" with scenarios {
   })
 }
 
+test "a damaged notice that's repaired during a compaction isn't retired" with scenarios {
+  with_mailroom(() => {
+    fill_mailbox()
+    intact = stored()
+    write_file("sales.mbox", intact.replace("Parcel B", "Parcel ?"))
+    outcome = interrupt("compact sales", () => write_file("sales.mbox", intact)) else return
+    if outcome.exit_code == 0 {
+      expect history_subjects() == ["A has arrived", "A was collected"]
+    } else {
+      expect outcome.exit_code == 1 and stored() == intact and history_subjects().is_empty()
+    }
+  })
+}
+
 test "whatever fails as two compactions and a delivery overlap, nothing is lost" with scenarios {
   commands = ["compact sales", "deliver sales C", "compact sales"]
   with_mailroom(() => {
