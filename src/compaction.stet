@@ -4,7 +4,7 @@
 // appended meanwhile is copied to the draft as it is, the last of it under the lock.
 import io
 import ./copying { Plan }
-import ./entries
+import ./entries { are_at_most, numbers_rise }
 import ./history { History, Staged }
 import ./mailbox { Mailbox, Snapshot }
 import ./message { Header }
@@ -97,6 +97,14 @@ fn rewrite(box: Mailbox, folder: History, snapshot: Snapshot, plan: Plan) -> Rep
       and any History.stage(_, _, _) returned files { identical(draft, files.draft) }
   }
 
+  // Between the two comes a record, whose number is as high as any in the snapshot.
+  claim before copying.append_to(draft, _, _, _, _) { add_record(draft) returned _ }
+  claim before add_record(_, number, _) {
+    copying.sort_into returned _ and every contents: List<u8> {
+      if snapshot.holds(contents) and numbers_rise(contents) { are_at_most(contents, number) }
+    }
+  }
+
   through = box.last_number(snapshot.file, snapshot.size)
   staged = folder.stage(box, through)
   (kept, retired) = copying.sort_into(staged, snapshot, plan)
@@ -113,6 +121,17 @@ fn rewrite(box: Mailbox, folder: History, snapshot: Snapshot, plan: Plan) -> Rep
 
 // The record repeats the snapshot's last number, so numbering goes on even if that was retired.
 fn add_record(draft: io.File, number: Size, history_path: Str) {
+  claim never uses files except [files.read, io.File.add]
+  claim if succeeds {
+    any message.encode(header, _) returned record {
+      header.number == number
+        and header.event is :compacted
+        and any io.File.add(file, added) returned _ {
+          identical(file, draft) and added.ends_with(record)
+        }
+    }
+  }
+
   header = Header { number, sent: Clock.now(), event: :compacted }
   record = message.encode(header, "Finished messages were moved to {history_path}\n")
   draft.add(concat([entries.missing_line_break(draft, draft.size()), record]))

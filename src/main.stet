@@ -34,6 +34,19 @@ const exit_failed: u8 = 1
 const exit_not_waiting: u8 = 3
 const exit_try_again: u8 = 75  // EX_TEMPFAIL, which mail systems know
 
+// Nothing else changes a file, so a new command can't go round the claims on these.
+claim never uses files except [
+  files.read,
+  io.Folder.open_to_edit,
+  Mailbox.settled_size,
+  Mailbox.take_turn,
+  delivery.append,
+  compaction.compact,
+  readers.print_unread,
+]
+
+claim before acknowledge(header) { delivery.append returned header }
+
 fn acknowledge(header: Header) { Console.print(display.receipt(header)) }
 
 fn warn_of_unreadable(box: Mailbox, bytes: Size) {

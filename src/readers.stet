@@ -19,6 +19,16 @@ const place_file = "place"
 // Prints the new messages, and only then moves the reader's place, so that a failure can repeat a
 // message but never skip one. Returns how many unreadable bytes were among them.
 pub fn print_unread(box: Mailbox, reader: Name) -> Size {
+  claim never uses files except [
+    files.read,
+    Mailbox.open_side_folder,
+    Mailbox.snapshot,
+    io.Folder.lock,
+    io.File.sync,
+    io.Folder.sync,
+    io.Folder.save,
+  ]
+
   claim before load_place(folder) { io.Folder.lock(folder, _, false) returned _ }
   claim before show_after(_, place, _) { load_place returned place }
 
