@@ -1,6 +1,4 @@
 // Splits a mailbox file into entries, with only one of them in memory at a time.
-part proofs/entries
-
 import io
 import ./message { Header, Message }
 import ./pieces { Cursor, piece_at, reads_as }
@@ -227,15 +225,6 @@ pub proof fn appending_adds_one_message(contents: [u8], grown: [u8], header: Hea
     and found.size == grown.size - contents.size
   claim every at in contents.size + 1..grown.size { message_at(grown, at) is none }
 
-  text = message.encode(header, body)
-  prove every at in contents.size..grown.size {
-    is_separator_at(grown, at) == (at == contents.size)
-  } by {
-    prove is_separator_at(grown, at) == is_separator_at(text, at - contents.size)
-  }
-
-  prove is_separator_at(grown, contents.size)
-  prove piece_at(grown, contents.size) == text
   prove every at in 0..contents.size { message_at(grown, at) == message_at(contents, at) } by {
     earlier_message_is_unchanged(contents, grown, at)
   }
@@ -254,4 +243,10 @@ pub proof fn appending_keeps_numbers_rising(
   claim numbers_rise(grown)
 
   appending_adds_one_message(contents, grown, header, body)
+}
+
+proof fn earlier_message_is_unchanged(contents: [u8], grown: [u8], at: Int) {
+  require contents.is_prefix_of(grown), is_separator_at(grown, contents.size)
+  require 0 <= at < contents.size, grown.size <= Size.max_items()
+  claim message_at(grown, at) == message_at(contents, at)
 }

@@ -150,7 +150,6 @@ pub fn encode(header: Header, body: [u8]) -> List<u8> {
 
   proof {
     parts = Parts { first_line, words, fields, quoted_body, sum: checksum(before, after) }
-    prove before == parts.before() and after == parts.after()
     quoting.no_line_is_a_separator(body)
     has_one_separator(text, parts)
     quoting.quoting_loses_nothing(body)

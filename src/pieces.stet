@@ -80,7 +80,6 @@ pub fn Cursor.read_piece(edit self, file: io.File) -> Size {
   // The first `searched` bytes begin no separator, so a long body is searched once.
   var searched = 0
   loop {
-    invariant 0 <= searched <= @buffered().size
     invariant every contents: List<u8> {
       if reads_as(file, contents) and (old self).follows(contents) {
         @follows(contents) and searched < piece_at(contents, @at).size
@@ -136,10 +135,6 @@ proof fn searches(contents: [u8], at: Int, buffered: [u8], searched: Int) {
   claim search_is_right(contents, at, buffered, searched)
 
   size = piece_at(contents, at).size
-  if buffered[searched..].find_bytes(separator) is some(offset) {
-    prove is_separator_at(contents, at + searched + offset + 1)
-  }
-
   if at + size < contents.size and size - 1 + separator.size <= buffered.size {
     prove appears_at(buffered[searched..], separator, size - 1 - searched)
   }

@@ -104,7 +104,6 @@ fn show_after(snapshot: Snapshot, place: Size, add: fn([u8]) fails io.Error) -> 
   var progress = Progress { reached: place }, scan = Scan(snapshot.file, start, snapshot.size)
   while scan.next() is some(entry) {
     invariant identical(scan.file, snapshot.file) and scan.at >= start
-    invariant every show(earlier, _, _, _) returned _ { earlier < scan.at }
     invariant every contents: List<u8> {
       if snapshot.holds(contents) {
         scan.follows(contents)
@@ -143,8 +142,6 @@ fn load_place(folder: io.Folder) -> Size {
     if succeeds and any io.Folder.read(_, _, _) returned saved { saved == saved_place(place) } {
       result == place
     }
-  } by {
-    number_reads_back(place, 0)
   }
 
   saved = folder.read(place_file) catch io.Error { reason: :missing, .. } { return 0 }

@@ -42,34 +42,6 @@ spec fn has_no_separator(text: [u8]) -> Bool {
 proof fn has_one_separator(text: [u8], parts: Parts) {
   require parts.make_up(text), has_no_separator(parts.fields), has_no_separator(parts.quoted_body)
   claim every at in 0..text.size { is_separator_at(text, at) == (at == 0) }
-
-  second_line = field_name + parts.field() + "\n"
-  mail = parts.fields + parts.padded_body()
-  joins_at_line_break(parts.quoted_body, parts.padding())
-  joins_at_line_break(parts.fields, parts.padded_body())
-  prove has_no_separator(second_line)
-  joins_at_line_break(second_line, mail)
-  follows_separator(parts.first_line, second_line + mail)
-  prove text == parts.first_line + "\n" + (second_line + mail)
-}
-
-proof fn joins_at_line_break(first: [u8], second: [u8]) {
-  require has_no_separator(first), has_no_separator(second)
-  require first.ends_with("\n") or second.starts_with("\n")
-  claim has_no_separator(first + second)
-
-  prove every at in 0..first.size + second.size { not is_separator_at(first + second, at) } by {
-    prove not is_separator_at(first, at) and not is_separator_at(second, at - first.size)
-  }
-}
-
-proof fn follows_separator(line: [u8], rest: [u8]) {
-  require line.starts_with("From "), is_one_line(line), has_no_separator(rest)
-  claim every at in 0..line.size + 1 + rest.size {
-    is_separator_at(line + "\n" + rest, at) == (at == 0)
-  } by {
-    prove not is_separator_at(rest, at - line.size - 1)
-  }
 }
 
 // This follows `decode`, a step at a time.
@@ -111,5 +83,4 @@ proof fn finds_empty_line(text: [u8], first: [u8], second: [u8], fields: [u8], r
 
   end = first.size + second.size + fields.size
   prove appears_at(text, "\n\n", end)
-  prove every at in 0..end { text[at] != '\n' or text[at + 1] != '\n' }
 }
