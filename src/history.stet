@@ -69,6 +69,15 @@ pub fn History.stage(self, box: Mailbox, through: Size) -> Staged {
     after io.Folder.create_new(folder, _, _, _, _) returned _ { was_synced(folder) }
   }
 
+  claim if succeeds {
+    (any io.Folder.create_new(folder, name, _, _, _) returned file {
+      is_draft(box, folder, name) and identical(file, result.draft)
+    })
+      and any io.Folder.create_new(folder, name, _, _, _) returned file {
+        @is_pending(folder, name) and identical(file, result.pending)
+      }
+  }
+
   last_run = batches(@folder.list_names()).map(batch => batch.run).max() else 0
   name = Batch { run: last_run + 1, through }.file_name()
 

@@ -54,6 +54,12 @@ pub fn Mailbox.snapshot(self) -> Snapshot {
 
 // The file's size at a moment when nobody is writing to it.
 pub fn Mailbox.settled_size(self, file: io.File) -> Size {
+  claim before io.File.size(_) {
+    io.File.lock(file) returned _ and io.File.unlock never called
+  }
+
+  claim if succeeds { io.File.size(file) returned result }
+
   file.lock(@wait, shared: true)
   size = file.size()
   file.unlock()
