@@ -24,12 +24,14 @@
 - A second notice for a waiting parcel joins the first, and one mark finishes both. So a delivery
   that wasn't acknowledged can be repeated. After the mark, the label is free for a new parcel.
 - Only `deliver` creates a mailbox, and no command creates the room.
-- Message numbers rise within a department, and skip ahead after unreadable text.
+- Message numbers rise within a department, and skip ahead after unreadable text, so that a damaged
+  message's number isn't used again.
 - A read that fails leaves the reader's place alone, so the next may repeat messages.
 - A reader whose place is damaged or past the mailbox's end is refused until its file is removed.
   After restoring a mailbox from a backup, restore or remove its readers' places too.
 - A compaction leaves a record of its own in the mailbox, which readers and reports don't show.
 - A compaction with nothing to retire doesn't replace the file. Two compactions take turns.
-- The new mailbox and the history file get the old mailbox's permissions.
+- The new mailbox and the history file get the old mailbox's group and permissions.
+- If a damaged message is repaired during a compaction, that run may fail, and then changes nothing.
 - A warning about unreadable text doesn't change the exit code.
 - Symbolic links inside the room aren't followed.

@@ -50,21 +50,42 @@ to the history.
 
 ## What's proved, and what's tested
 
+The proofs about a mailbox's bytes assume that nothing writes over them during a command. Those about
+writing stop at the calls that are made: what they're given, and in what order.
+
 Proved:
-- No line of a quoted body looks like a separator, and unquoting gives the body back exactly.
-  Writing the headers and splitting the file are only tested.
-- Of the messages that a compaction has read, it picks to stay exactly the notices and reminders
-  whose parcel has no later collected mark. Reading and copying them are only tested.
-- A compaction syncs the history file before the swap, and swaps only after catching up to a size
-  that it read while holding the lock. A message is synced before it's acknowledged. These proofs are
-  about the order of the calls. That this order loses nothing is only tested.
+- **Messages.** Whatever its label and body are, a stored message has exactly one separator. If it's
+  dated in the years 0 to 9999, it reads back exactly, and once it's appended after a whole line, it's
+  found as one more message and the earlier ones are found as before. Appending after half a line is
+  only tested.
+- **Scans.** A scan's entries are the file's bytes, each once and in order. From the start of a line,
+  it passes over no message and makes none up.
+- **Deliveries.** The message that's acknowledged was appended and synced. If the mailbox's numbers
+  rise, its number is above them all. That a waiter moves to the new file is only tested, and so is
+  refusing a parcel that isn't waiting.
+- **Copying.** A compaction writes each entry whole, once and in order, to one of its two files. The
+  draft gets exactly the notices and reminders with no later mark for their parcel in the snapshot,
+  and unreadable text unless that's to be retired. It holds no lock on the mailbox as it does so.
+- **The swap.** It comes after the history file is synced, under the lock of the file that was copied,
+  once all that has arrived since the snapshot is in the draft and synced.
+- **Settling.** An interrupted run's pending files are discarded only if its draft is still there, and
+  the draft goes last. Otherwise they're all published, after the swap is synced. Nothing else is
+  removed. That these steps keep each message exactly once through a crash is only tested.
+- **Readers.** If the mailbox's numbers rise, a read picks exactly the messages above the reader's
+  place, other than compactions' records, each once and in order. It saves the highest number as the
+  new place, after the output is written and the mailbox is synced. The printed text is only tested.
+- **Numbers.** They go on rising when a message is appended after a whole line, and a compaction's
+  record has a number as high as any before it. That they rise across a compaction, and that a damaged
+  message's number isn't used again, are only tested.
 
 Tested:
 - The files' bytes, the reports and the readers' places, against a plain model on generated commands.
+- Numbers and readers' places, on generated commands with torn and damaged messages in between.
 - Deliveries, marks and reads that overlap a compaction, with a pause at each file operation.
 - A kill, a power cut or a failing disk at each step of a delivery or a compaction, in simulation.
 - The built program, with a waiter that holds the replaced file, a crowd of writers beside
   compactions that are killed, and a mailbox of over 100 MB.
+- The group and the mode of each file and folder in a shared room. No test runs as a second user.
 
-Checked at run time: each message's checksum, and that nothing else has replaced the mailbox just
-before the swap.
+Checked at run time: each message's checksum, that a compaction's two passes find the same amount of
+unreadable text, and that nothing else has replaced the mailbox just before the swap.
