@@ -1,13 +1,15 @@
 // Commands that overlap a compaction. Each pause test stops one command before each of its file
 // operations in turn, and runs others meanwhile.
+import io
 import sim
 import tasks
 import server/scenarios {
-  CommandResult, power_loss, read_file, remove_file, run_command, set_disk_fault, start_command,
-  wait_for, write_file,
+  CommandResult, main_host, power_loss, read_file, remove_file, run_command, set_disk_fault,
+  start_command, wait_for, write_file,
 }
 import ./scene {
-  history_subjects, numbers_in, output_of, run_all, stored, subjects, unread, with_mailroom,
+  history_paths, history_subjects, numbers_in, output_of, run_all, stored, subjects, unread,
+  with_mailroom,
 }
 
 const max_operations = 130
@@ -114,6 +116,28 @@ test "a damaged notice that's repaired during a compaction isn't retired" with s
     } else {
       expect outcome.exit_code == 1 and stored() == intact and history_subjects().is_empty()
     }
+  })
+}
+
+// Starts a compaction, and kills it once it has a draft but before it has copied anything.
+fn abandon_a_compaction() {
+  set_disk_fault(:slow(10ms), optional: true)
+  compactor = start_command("--wait 0s compact sales")
+  while compactor.exit_code() is none and history_paths().is_empty() { _ = tasks.sleep(1ms) }
+  compactor.signal(:kill)
+  set_disk_fault(:ok)
+}
+
+test "archiving the history folder doesn't let two compactions mix their drafts" with scenarios {
+  with_mailroom(() => {
+    fill_mailbox()
+    main_host().run_function(() => io.make_folders("history"))
+    _ = interrupt("compact sales", () => {
+      main_host().run_function(() => io.rename("history", "archive") catch e { panic("{e}") })
+      abandon_a_compaction()
+    }) else return
+
+    expect stored().contains("Parcel B has arrived")
   })
 }
 
