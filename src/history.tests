@@ -40,3 +40,18 @@ test "there's one compactor at a time" {
   _first = open(box)
   expect open(box) fails io.Error { reason: :busy, .. }
 }
+
+test "there's one compactor at a time, whichever of the room's folders is moved or removed" {
+  box = sales()
+  _first = open(box)
+  folders = box.room.walk("", _ => true).filter(entry => entry.stat.kind is :folder)
+  path = folders[each(0..folders.size)].name
+  if each(true, false) { box.room.rename(path, "archive") } else { box.room.remove_tree(path) }
+  expect open(box) fails io.Error { reason: :busy, .. }
+}
+
+test "two departments can be compacted at once" {
+  _first = open(sales())
+  io.save("room/legal.mbox", "")
+  _ = open(Mailbox { room: io.Folder.open_to_edit("room"), department: "legal", wait: 0s })
+}
