@@ -29,6 +29,7 @@ The last one prints this, with a `caught up:` line too if messages arrived as it
 | sales.mbox | The mailbox. Each message has a checksum, so open it read-only in a mail program. |
 | history/sales/ | An mbox file for each compaction. You may archive or delete old ones. |
 | readers/sales/ann/place | The number of the last message that ann was shown. |
+| .sales.lock/ | An empty folder, which a compaction locks. It stays, and never goes stale. |
 | .sales.draft, history/sales/*.pending | A compaction's work. After a crash, leave them for the next one to settle. |
 
 If several users share a room, give it a setgid group, and have them all use umask 002 or 007.

@@ -7,8 +7,9 @@ import io
 import ./mailbox { Mailbox }
 import ./message
 
-// Whoever has one is the only compactor of that mailbox.
-pub type History { folder: io.Folder, lock: io.Lock }
+// Whoever has one is the only compactor of that mailbox. The draft has a lock of its own, since the
+// folder may be archived at any time, and its lock goes with it.
+pub type History { folder: io.Folder, folder_lock: io.Lock, draft_lock: io.Lock }
 
 // `path` is where `pending` will be once it's published.
 pub data Staged { draft: io.File, pending: io.File, path: Text }
@@ -21,6 +22,8 @@ const pending_suffix = ".pending"
 fn folder_path(box: Mailbox) -> Text { "history/{box.department}" }
 
 pub fn draft_path(box: Mailbox) -> Text { ".{box.department}.draft" }
+
+fn draft_lock_path(box: Mailbox) -> Text { ".{box.department}.lock" }
 
 fn Batch.file_name(self) -> Text { "{@run.zero_pad(6)}-through-{@through}.mbox" }
 
@@ -45,12 +48,19 @@ pub fn last_number(box: Mailbox) -> Size {
 // Waits for any other compactor, and settles what an interrupted one left.
 pub fn open(box: Mailbox) -> History {
   // It never settles the work of a run that's still going.
-  claim before History.settle(history, _) { io.Folder.lock(history.folder, _, false) returned _ }
+  claim before History.settle(history, _) {
+    io.Folder.lock(history.folder, _, false) returned _
+      and any Mailbox.open_side_folder(_, path) returned beside_draft {
+        path == draft_lock_path(box) and io.Folder.lock(beside_draft, _, false) returned _
+      }
+  }
+
   claim if succeeds { History.settle(result, box) returned _ }
 
+  draft_lock = box.open_side_folder(draft_lock_path(box)).lock(box.wait)
   folder = box.open_side_folder(folder_path(box))
-  lock = folder.lock(box.wait)
-  history = History { folder, lock }
+  folder_lock = folder.lock(box.wait)
+  history = History { folder, folder_lock, draft_lock }
   history.settle(box)
   history
 }

@@ -21,7 +21,7 @@ test "a run that stopped before its swap is undone" {
   box = sales()
   interrupted_run(box, 7, commits: false)
   _ = open(box)
-  expect box.room.list_names() == ["history", "sales.mbox"]
+  expect box.room.list_names() == [".sales.lock", "history", "sales.mbox"]
   expect box.room.list_names("history/sales").is_empty()
   expect box.room.read_text("sales.mbox") == "kept and retired"
 }
