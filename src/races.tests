@@ -23,6 +23,24 @@ fn interrupt(command: Str, meanwhile: concurrent fn()) -> CommandResult? {
   if pause is none { none } else { outcome }
 }
 
+// Stops a compaction once it has made its first pass, and before its second.
+fn between_passes(command: Str, meanwhile: fn()) -> CommandResult {
+  set_disk_fault(:slow(10ms))
+  compactor = start_command(command)
+  while read_file(".sales.draft") is none {
+    expect compactor.exit_code() is none
+    _ = tasks.sleep(1ms)
+  }
+
+  compactor.signal(:stop)
+  set_disk_fault(:ok)
+  meanwhile()
+  expect stored(".sales.draft").is_empty()
+  compactor.signal(:cont)
+  exit_code = compactor.wait_for_exit(1m) else panic("it didn't end")
+  CommandResult { exit_code, stdout: compactor.stdout(), stderr: compactor.stderr() }
+}
+
 fn fill_mailbox() {
   run_all(["deliver sales A", "deliver sales B", "collect sales A"])
 }
@@ -89,6 +107,17 @@ test "deliveries don't wait for the copy, and the report counts them" with scena
     if was_copying != true { return }
     expect outcome.stdout.contains("caught up: 1 notice, 0 reminders, 0 marks")
     expect stored().ends_with("\n\n{body}\n\n")
+  })
+}
+
+test "a torn notice that's repeated during a compaction doesn't come back" with scenarios {
+  with_mailroom(() => {
+    fill_mailbox()
+    _ = output_of("deliver sales C", "Shelf 4\n")
+    write_file("sales.mbox", stored().trim_end())
+    _ = between_passes("compact sales", () => _ = output_of("deliver sales C", "Shelf 4\n"))
+    run_all(["collect sales B", "collect sales C", "compact sales"])
+    expect output_of("list sales") == ""
   })
 }
 
