@@ -8,8 +8,8 @@ import server/scenarios {
   start_command, wait_for, write_file,
 }
 import ./scene {
-  history_paths, history_subjects, numbers_in, output_of, run_all, stored, subjects, unread,
-  with_mailroom,
+  append_raw, history_paths, history_subjects, numbers_in, output_of, run_all, stored, subjects,
+  unread, with_mailroom,
 }
 
 const max_operations = 130
@@ -118,6 +118,33 @@ test "a torn notice that's repeated during a compaction doesn't come back" with 
     _ = between_passes("compact sales", () => _ = output_of("deliver sales C", "Shelf 4\n"))
     run_all(["collect sales B", "collect sales C", "compact sales"])
     expect output_of("list sales") == ""
+  })
+}
+
+test "wherever a delivery was torn, an overlap adds no unreadable text" with scenarios {
+  with_mailroom(() => {
+    fill_mailbox()
+    run_all(["deliver legal X"])
+    whole = stored("legal.mbox")
+    torn = whole[..each(1..whole.size)]
+    append_raw(torn)
+    option = each("", "--retire-unreadable")
+    outcome = between_passes("compact sales {option}", () => run_all(["deliver sales C"]))
+    expect outcome.exit_code == 0 and subjects().last() == "C has arrived"
+
+    size = torn.size + if torn.ends_with("\n") { 0 } else { 1 }
+    warning = "mailroom: sales.mbox: bytes that aren't an intact message: {size}\n"
+    expect run_command("list sales").stderr == if option == "" { warning } else { "" }
+  })
+}
+
+test "another program's text that arrives during a compaction keeps its first byte" with scenarios {
+  with_mailroom(() => {
+    fill_mailbox()
+    (before, during) = each(("half a li", "ne\n"), ("a line\n", "\nand more\n"))
+    append_raw(before)
+    _ = between_passes("compact sales", () => append_raw(during))
+    expect stored().ends_with(".mbox\n\n{during}")
   })
 }
 
