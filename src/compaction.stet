@@ -18,8 +18,13 @@ pub data Report {
   history_path: Text? = none,
 }
 
-// The new mailbox. It stands for the first `copied_to` bytes of the old one.
-type Draft { file: io.File, copied_to: Size, caught_up: Tally = Tally {} }
+// The new mailbox. It stands for the snapshot, and then for the arrivals as far as `copied_to`.
+type Draft {
+  file: io.File,
+  snapshot_size: Size,
+  copied_to: Size? = none,
+  caught_up: Tally = Tally {},
+}
 
 // It locks once it's this close behind, or after this many tries if deliveries keep outrunning it.
 const close_behind_bytes = 64 << 10
@@ -91,9 +96,9 @@ fn rewrite(box: Mailbox, folder: History, snapshot: Snapshot, plan: Plan) -> Rep
 
   // The arrivals follow what was kept, and each round of them starts where the last one ended.
   claim before copying.sort_into(_, _, _) { copying.append_to never called }
-  claim before copying.append_to(draft, source, start, _, _) {
+  claim before copying.append_to(draft, source, start, end, _) {
     identical(source, snapshot.file)
-      and has_caught_up_to(start, snapshot.size)
+      and has_caught_up_to(start, snapshot, end)
       and any History.stage(_, _, _) returned files { identical(draft, files.draft) }
   }
 
@@ -112,7 +117,7 @@ fn rewrite(box: Mailbox, folder: History, snapshot: Snapshot, plan: Plan) -> Rep
   staged.pending.sync()
   staged.draft.sync()
 
-  var draft = Draft { file: take staged.draft, copied_to: snapshot.size }
+  var draft = Draft { file: take staged.draft, snapshot_size: snapshot.size }
   draft.get_close(box, snapshot.file)
   draft.lock_and_swap(box, snapshot.file)
   snapshot.file.unlock()
@@ -138,22 +143,31 @@ fn add_record(draft: io.File, number: Size, history_path: Str) {
 }
 
 fn Draft.get_close(edit self, box: Mailbox, source: io.File) {
+  require @copied_to is none
+
   for _ in 0..max_unlocked_rounds {
+    invariant if @copied_to is some(at) {
+      last copying.append_to(end: reached) returned _ and reached == at
+    } else {
+      copying.append_to never called
+    }
+
     size = box.settled_size(source)
-    if size - @copied_to <= close_behind_bytes { return }
+    if size - (@copied_to else @snapshot_size) <= close_behind_bytes { return }
     @catch_up(source, size)
     @file.sync()
   }
 }
 
 fn Draft.catch_up(edit self, source: io.File, size: Size) {
-  claim never uses files except [copying.append_to]
+  claim never uses files except [entries.start_of_arrivals, copying.append_to]
   claim identical(@file, old @file), copying.append_to.calls.size <= 1
   claim if succeeds {
-    copying.append_to(@file, source, old @copied_to, size) returned _ and @copied_to == size
+    copying.append_to(@file, source, _, size) returned _ and @copied_to == size
   }
 
-  copying.append_to(@file, source, @copied_to, size, edit @caught_up)
+  start = @copied_to else entries.start_of_arrivals(source, @snapshot_size, size)
+  copying.append_to(@file, source, start, size, edit @caught_up)
   @copied_to = size
 }
 
@@ -210,7 +224,8 @@ spec fn holds_no_file_lock() -> Bool {
   after io.File.lock(file, _, _) returned _ { io.File.unlock(file) returned _ }
 }
 
-spec fn has_caught_up_to(at: Int, snapshot_size: Int) -> Bool {
-  (copying.append_to never called and at == snapshot_size)
+spec fn has_caught_up_to(at: Size, snapshot: Snapshot, end: Size) -> Bool {
+  (copying.append_to never called
+      and entries.start_of_arrivals(snapshot.file, snapshot.size, end) returned at)
     or (last copying.append_to(end: reached) returned _ and reached == at)
 }

@@ -210,6 +210,22 @@ pub fn missing_line_break(file: io.File, end: Size) -> Text {
   if last_byte[0] == '\n' { "" } else { "\n" }
 }
 
+// Where the new text starts in a file that has grown from `size` to `end`. A line break that was
+// missing belongs to the half line before it.
+pub fn start_of_arrivals(file: io.File, size: Size, end: Size) -> Size {
+  claim never uses files except [files.read]
+  claim every contents: List<u8> {
+    if succeeds and contents.size == end and reads_as(file, contents) {
+      ends_half_a_line = not is_boundary(contents, size) and contents.get(size) == '\n'
+      result == if ends_half_a_line { size + 1 } else { size }
+    }
+  }
+
+  if size == 0 or end <= size { return size }
+  seam = file.read_exact(size - 1, 2) else fail file.error(:changed)
+  if seam[0] != '\n' and seam[1] == '\n' { size + 1 } else { size }
+}
+
 pub spec fn line_break_after(contents: [u8]) -> [u8] {
   if contents.size == 0 or contents.ends_with("\n") { "" } else { "\n" }
 }
