@@ -197,6 +197,19 @@ test "archiving the history folder doesn't let two compactions mix their drafts"
   })
 }
 
+test "a repaired notice isn't retired when another of its size is damaged" with scenarios {
+  with_mailroom(() => {
+    fill_mailbox()
+    intact = stored()
+    write_file("sales.mbox", intact.replace("Parcel B has", "Parcel ? has"))
+    _ = between_passes("compact sales", () => {
+      write_file("sales.mbox", intact.replace("Parcel A has", "Parcel ? has"))
+    })
+
+    expect not history_subjects().has("B has arrived")
+  })
+}
+
 test "whatever fails as two compactions and a delivery overlap, nothing is lost" with scenarios {
   commands = ["compact sales", "deliver sales C", "compact sales"]
   with_mailroom(() => {
