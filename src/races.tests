@@ -210,6 +210,18 @@ test "a repaired notice isn't retired when another of its size is damaged" with 
   })
 }
 
+test "whichever byte changes between the passes, the run fails and changes nothing" with scenarios {
+  with_mailroom(() => {
+    fill_mailbox()
+    append_raw("unreadable\n")
+    var edited = stored()
+    at = each(0..edited.size)
+    edited[at] ^= 1
+    outcome = between_passes("compact sales", () => write_file("sales.mbox", edited))
+    expect outcome.exit_code == 1 and stored() == edited and history_paths().is_empty()
+  })
+}
+
 test "whatever fails as two compactions and a delivery overlap, nothing is lost" with scenarios {
   commands = ["compact sales", "deliver sales C", "compact sales"]
   with_mailroom(() => {
