@@ -88,5 +88,5 @@ Tested:
   compactions that are killed, and a mailbox of over 100 MB.
 - The group and the mode of each file and folder in a shared room. No test runs as a second user.
 
-Checked at run time: each message's checksum, that a compaction's two passes find the same amount of
-unreadable text, and that nothing else has replaced the mailbox just before the swap.
+Checked at run time: each message's checksum, that a compaction's two passes read bytes with the same
+checksum, and that nothing else has replaced the mailbox just before the swap.

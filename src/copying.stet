@@ -1,4 +1,5 @@
 // Copies a mailbox's entries to a compaction's new files.
+import crc
 import file_changes { Writer }
 import io
 import ./entries { Entry, Scan, header_at, is_boundary }
@@ -90,7 +91,8 @@ fn sort_entries(
     }
   }
 
-  var kept = Tally {}, retired = Tally {}, scan = Scan(snapshot.file, 0, snapshot.size)
+  var kept = Tally {}, retired = Tally {}, checksum: u32 = 0
+  var scan = Scan(snapshot.file, 0, snapshot.size)
   while scan.next() is some(entry) {
     invariant identical(scan.file, snapshot.file) and has_copied_to(scan.at, 0)
     invariant draft.name == old draft.name and pending.name == old pending.name
@@ -98,6 +100,7 @@ fn sort_entries(
       if snapshot.holds(contents) { scan.follows(contents) and is_boundary(contents, scan.at) }
     }
 
+    checksum = crc.crc32c(checksum, scan.bytes())
     if plan.keeps(entry) {
       copy_entry(entry, scan.bytes(), edit draft, edit kept)
     } else {
@@ -106,9 +109,7 @@ fn sort_entries(
   }
 
   // A notice that has been repaired since the survey isn't on the shelf, and would be retired.
-  if kept.unreadable_bytes + retired.unreadable_bytes != plan.survey.tally.unreadable_bytes {
-    fail snapshot.file.error(:changed)
-  }
+  if checksum != plan.survey.checksum { fail snapshot.file.error(:changed) }
 
   (kept, retired)
 }

@@ -2,6 +2,7 @@
 //
 // A mailbox file is only appended to, by a writer that holds its exclusive flock. So the bytes
 // that it had between two writers' turns never change, and can be read without the lock.
+import crc
 import io
 import ./entries { Scan, are_at_most, is_boundary, numbers_rise }
 import ./history
@@ -20,8 +21,8 @@ pub data Mailbox { room: io.Folder, department: Name, wait: Duration }
 // A mailbox as it was between two turns. It can still be read after the file has been replaced.
 pub data Snapshot { file: io.File, size: Size }
 
-// What a pass over a whole snapshot found.
-pub data Survey { shelf: Shelf, tally: Tally = Tally {} }
+// What a pass over a whole snapshot found, and a checksum of the bytes that it read.
+pub data Survey { shelf: Shelf, tally: Tally = Tally {}, checksum: u32 = 0 }
 
 fn is_name(text: Str) -> Bool {
   not text.is_empty()
@@ -117,6 +118,7 @@ pub fn Snapshot.survey(self) -> Survey {
       }
     }
 
+    survey.checksum = crc.crc32c(survey.checksum, scan.bytes())
     survey.tally.count(entry)
     if entry.header() is some(header) { survey.shelf.record(entry.at, header.event, header.sent) }
   }
