@@ -63,3 +63,14 @@ test "a place that's damaged or past the end is reported" with scenarios {
     expect outcome.exit_code == 1 and outcome.stderr.contains("isn't a place in this mailbox")
   })
 }
+
+test "a place past the end of a backup that was cut short is reported" with scenarios {
+  with_mailroom(() => {
+    run_all(["deliver sales A"])
+    backup = stored() + "From".bytes
+    run_all(["deliver sales B", "deliver sales C", "read sales ann"])
+    write_file("sales.mbox", backup)
+    outcome = run_command("read sales ann")
+    expect outcome.exit_code == 1 and outcome.stderr.contains("isn't a place in this mailbox")
+  })
+}
