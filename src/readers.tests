@@ -74,3 +74,15 @@ test "a place past the end of a backup that was cut short is reported" with scen
     expect outcome.exit_code == 1 and outcome.stderr.contains("isn't a place in this mailbox")
   })
 }
+
+test "wherever the mailbox is cut, a reader is refused just if they'd miss the next notice"
+    with scenarios {
+  with_mailroom(() => {
+    run_all(["deliver sales A", "deliver sales B", "deliver sales C", "read sales ann"])
+    write_file("sales.mbox", stored()[..each(0..=stored().size)])
+    exit_code = run_command("read sales ann").exit_code
+    run_all(["deliver sales D"])
+    is_shown = run_command("read sales ann").stdout.contains("Parcel D")
+    expect exit_code == if is_shown { 0 } else { 1 }
+  })
+}
