@@ -64,6 +64,9 @@ pub fn print_unread(box: Mailbox, reader: Name) -> Size {
     snapshot.file.sync()
     box.room.sync()
     folder.save(place_file, "{progress.reached}\n")
+  } else if progress.unreadable_bytes > 0 {
+    // The next message has to come after the place, whatever that text once was.
+    if place > box.last_number(snapshot.file, snapshot.size) { fail lost_place(folder) }
   }
 
   progress.unreadable_bytes
