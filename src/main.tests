@@ -31,3 +31,9 @@ test "list shows the waiting parcels, oldest first, and warns of damage" with sc
     }
   })
 }
+
+test "a department whose mailbox could never be compacted is refused" with scenarios {
+  with_mailroom(() => {
+    expect run_command("deliver {"x".repeat(249)} A").exit_code == 2
+  })
+}
