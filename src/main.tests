@@ -37,3 +37,21 @@ test "a department whose mailbox could never be compacted is refused" with scena
     expect run_command("deliver {"x".repeat(249)} A").exit_code == 2
   })
 }
+
+test "every command works on a department that takes a delivery" with scenarios {
+  with_mailroom(() => {
+    name = each("x", "é") + "x".repeat(each(0..260))
+    is_accepted = run_command("deliver {name} A").exit_code == 0
+    if is_accepted {
+      run_all([
+        "remind {name} A",
+        "list {name}",
+        "collect {name} A",
+        "read {name} ann",
+        "compact {name}",
+      ])
+    }
+
+    expect is_accepted or name.size > 248
+  })
+}
