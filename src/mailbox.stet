@@ -14,9 +14,12 @@ import ./tally { Tally }
 // The name of a department or a reader. It becomes part of a file's name.
 pub type Name = Text where is_name(it), "must be one word with no slash, and not begin with a dot"
 
+// A file's name has at most 255 bytes, and a draft's adds 7 to this.
+pub type Department = Name where it.size <= 248, "must be at most 248 bytes"
+
 // Paths are relative to `room`, which follows no links, since others may be able to write there.
 // `wait` is how long to wait for each lock.
-pub data Mailbox { room: io.Folder, department: Name, wait: Duration }
+pub data Mailbox { room: io.Folder, department: Department, wait: Duration }
 
 // A mailbox as it was between two turns. It can still be read after the file has been replaced.
 pub data Snapshot { file: io.File, size: Size }

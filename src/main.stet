@@ -4,7 +4,7 @@ import io
 import ./compaction
 import ./delivery
 import ./display
-import ./mailbox { Mailbox, Name }
+import ./mailbox { Department, Mailbox, Name }
 import ./message { Header, Parcel }
 import ./readers
 
@@ -16,12 +16,12 @@ data Options {
 }
 
 type Command =
-  | deliver(department: Name, parcel: Parcel)  // add a notice, whose body is standard input
-  | remind(department: Name, parcel: Parcel)   // add a reminder, whose body is standard input
-  | collect(department: Name, parcel: Parcel)  // mark a parcel as collected
-  | list(department: Name)                     // list the parcels that are waiting
-  | read(department: Name, reader: Name)       // print the messages that are new to a reader
-  | compact(department: Name, CompactOptions)  // move collected parcels to the history
+  | deliver(department: Department, parcel: Parcel)  // add a notice, whose body is standard input
+  | remind(department: Department, parcel: Parcel)   // add a reminder, whose body is standard input
+  | collect(department: Department, parcel: Parcel)  // mark a parcel as collected
+  | list(department: Department)                     // list the parcels that are waiting
+  | read(department: Department, reader: Name)       // print the messages that are new to a reader
+  | compact(department: Department, CompactOptions)  // move collected parcels to the history
 
 data CompactOptions {
   retire_unreadable: Bool,  // also move text that isn't an intact message
@@ -67,7 +67,7 @@ fn compact(box: Mailbox, options: CompactOptions) {
   warn_of_unreadable(box, report.kept.unreadable_bytes)
 }
 
-fn Options.open(self, department: Name) -> Mailbox {
+fn Options.open(self, department: Department) -> Mailbox {
   room = io.Folder.open_to_edit(@room?.path() else ".")
   Mailbox { room, department, wait: @wait else forever }
 }
