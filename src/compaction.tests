@@ -94,3 +94,19 @@ test "whatever fails, a compaction is finished or undone" with scenarios {
     check_all_or_nothing("compact sales", reads: ["list sales"])
   })
 }
+
+test "a number that can't be raised is an error, and changes nothing" with scenarios {
+  largest = 1 << 56
+  (name, ending, command) = each(
+    ("{largest}-through-1.mbox", "", "compact sales"),
+    ("1-through-{largest}.mbox", "torn", "compact sales"),
+    ("1-through-{largest - 1}.mbox", "torn", "deliver sales C"),
+  )
+  with_mailroom(() => {
+    fill_mailbox()
+    append_raw(ending)
+    write_file("history/sales/{name}", "")
+    before = stored()
+    expect run_command(command).exit_code == 1 and stored() == before
+  })
+}
