@@ -1,4 +1,6 @@
 // The command line of mailroom.
+must only panic explicitly
+
 import cli
 import io
 import ./compaction
