@@ -41,8 +41,13 @@ fn turn_for_waiting(box: Mailbox, parcel: Parcel) -> io.Appender {
 }
 
 fn record_parcel(edit shelf: Shelf, parcel: Parcel, file: io.File, from: Size, to: Size) {
+  require shelf.last_at < from
+  claim if succeeds { shelf.last_at < to }
+
   var scan = Scan(file, from, to)
   while scan.next() is some(entry) {
+    invariant shelf.last_at < scan.at and scan.end() == to
+
     if entry.header() is some(header) and header.event.is_about(parcel) {
       shelf.record(entry.at, header.event, header.sent)
     }
@@ -74,7 +79,9 @@ fn append(box: Mailbox, take turn: io.Appender, event: Event, body: [u8]) -> Hea
     }
   }
 
-  header = Header { number: box.last_number(turn.file, turn.size) + 1, sent: Clock.now(), event }
+  last = box.last_number(turn.file, turn.size)
+  number = Size.of(last + 1) else fail turn.file.error(:too_large)
+  header = Header { number, sent: Clock.now(), event }
   line_break = entries.missing_line_break(turn.file, turn.size)
   turn.add(concat([line_break, message.encode(header, body)]))
   turn.sync()

@@ -6,7 +6,7 @@ import ./quoting { is_separator_at }
 
 // Every byte of a mailbox is in exactly one entry. One that isn't an intact message is unreadable
 // text, which may be what a crash left of a delivery, a damaged message or another program's mail.
-pub data Entry { at: Size, end: Size, intact: Message? }
+pub data Entry { at: Size, end: Size, intact: Message? } where at <= end
 
 // A pass over a file's entries, which has got as far as `at`. The cursor stays at the start of the
 // latest entry, so that it still has that entry's bytes.
@@ -70,7 +70,10 @@ pub fn Scan.next(edit self) -> Entry? {
   // The entries are the file's bytes, each once and in order. No message is passed over or made up.
   claim if succeeds {
     if result is some(entry) {
-      entry.at == old @at and entry.end == @at and old @at < @at
+      entry.at == old @at
+        and entry.end == @at
+        and old @at < @at
+        and if entry.intact is some(found) { found.size == @bytes().size }
     } else {
       @at == old @at and @at == @end()
     }
@@ -99,8 +102,9 @@ pub fn Scan.next(edit self) -> Entry? {
 // A piece may have more than a message in it, since a crash can stop the next delivery before that
 // has written its separator.
 fn first_entry(at: Size, piece: [u8]) -> Entry {
-  require not piece.is_empty()
+  require not piece.is_empty(), Size.of(at + piece.size) is not none
   claim result.at == at and at < result.end <= at + piece.size
+  claim if result.intact is some(found) { found.size == result.size() }
   claim every contents: List<u8> {
     if at < contents.size and piece == piece_at(contents, at) { result.is_in(contents) }
   }

@@ -89,7 +89,8 @@ pub fn History.stage(self, box: Mailbox, through: Size) -> Staged {
   }
 
   last_run = batches(@folder.list_names()).map(batch => batch.run).max() else 0
-  name = Batch { run: last_run + 1, through }.file_name()
+  run = Size.of(last_run + 1) else fail box.room.error(folder_path(box), :too_large)
+  name = Batch { run, through }.file_name()
 
   draft = box.room.create_new(draft_path(box), replacing: box.path())
   box.room.sync()

@@ -85,7 +85,8 @@ pub fn Mailbox.last_number(self, file: io.File, size: Size) -> Size {
 
   // It may also have been a compaction's record, which stood for all the numbers that were retired.
   known = max(last?.header.number else 0, history.last_number(self))
-  known + numbers_hidden_in(size - (last?.end else 0))
+  hidden = numbers_hidden_in(size - (last?.end else 0))
+  Size.of(known + hidden) else fail file.error(:too_large)
 }
 
 // Each message in the text may have used two numbers: its own, and one that it skipped by rounding

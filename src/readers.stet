@@ -135,6 +135,8 @@ fn show_after(snapshot: Snapshot, place: Size, add: fn([u8]) fails io.Error) -> 
 
 // The offset is only for the claims above.
 fn show(_at: Int, found: Message, bytes: [u8], add: fn([u8]) fails io.Error) {
+  require bytes.size == found.size
+
   add(display.full_text(found.header, found.body(bytes)))
 }
 

@@ -12,7 +12,7 @@ pub data Tally {
 
 pub fn Tally.count(edit self, entry: Entry) {
   header = entry.header() else {
-    @unreadable_bytes += entry.size()
+    @unreadable_bytes = with_entry(@unreadable_bytes, entry)
     return
   }
 
@@ -23,5 +23,9 @@ pub fn Tally.count(edit self, entry: Entry) {
     :compacted => return
   }
 
-  @message_bytes += entry.size()
+  @message_bytes = with_entry(@message_bytes, entry)
+}
+
+fn with_entry(bytes: Size, entry: Entry) -> Size {
+  Size.of(bytes + entry.size()) else panic("a tally counts each of one file's entries once")
 }
