@@ -38,6 +38,11 @@ pub fn compact(box: Mailbox, retires_unreadable: Bool) -> Report {
     }
   }
 
+  // What it sorts doesn't end partway through a delivery, which the record would split.
+  claim before copying.sort_into(_, snapshot, _) {
+    Mailbox.settled_size(_, snapshot.file) returned snapshot.size
+  }
+
   // It makes both long passes with no lock on the mailbox.
   claim before Snapshot.survey(_) { holds_no_file_lock() }
   claim before copying.sort_into(_, _, _) { holds_no_file_lock() }
@@ -144,6 +149,11 @@ fn add_record(draft: io.File, number: Size, history_path: Str) {
 
 fn Draft.get_close(edit self, box: Mailbox, source: io.File) {
   require @copied_to is none
+
+  // It copies nothing that a writer could still take back, and holds no lock as it copies.
+  claim before copying.append_to(_, file, _, end, _) {
+    Mailbox.settled_size(_, file) returned end and holds_no_file_lock()
+  }
 
   for _ in 0..max_unlocked_rounds {
     invariant if @copied_to is some(at) {

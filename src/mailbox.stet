@@ -51,6 +51,8 @@ pub fn Mailbox.is_current(self, file: io.File) -> Bool {
 }
 
 pub fn Mailbox.snapshot(self) -> Snapshot {
+  claim if succeeds { Mailbox.settled_size(_, result.file) returned result.size }
+
   file = @room.open(@path())
   size = @settled_size(file)
   Snapshot { file, size }

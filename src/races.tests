@@ -4,8 +4,8 @@ import io
 import sim
 import tasks
 import server/scenarios {
-  CommandResult, main_host, power_loss, read_file, remove_file, run_command, set_disk_fault,
-  start_command, wait_for, write_file,
+  CommandResult, HostProcess, main_host, power_loss, read_file, remove_file, run_command,
+  set_disk_fault, start_command, wait_for, write_file,
 }
 import ./scene {
   append_raw, history_paths, history_subjects, numbers_in, output_of, run_all, stored, subjects,
@@ -23,17 +23,23 @@ fn interrupt(command: Str, meanwhile: concurrent fn()) -> CommandResult? {
   if pause is none { none } else { outcome }
 }
 
-// Stops a compaction once it has made its first pass, and before its second.
-fn between_passes(command: Str, meanwhile: fn()) -> CommandResult {
+// Lets a process run slowly, and stops it as soon as the condition holds.
+fn stop_when(process: HostProcess, is_there: fn() -> Bool) {
   set_disk_fault(:slow(10ms))
-  compactor = start_command(command)
-  while read_file(".sales.draft") is none {
-    expect compactor.exit_code() is none
+  process.signal(:cont)
+  while not is_there() {
+    expect process.exit_code() is none
     _ = tasks.sleep(1ms)
   }
 
-  compactor.signal(:stop)
+  process.signal(:stop)
   set_disk_fault(:ok)
+}
+
+// Stops a compaction once it has made its first pass, and before its second.
+fn between_passes(command: Str, meanwhile: fn()) -> CommandResult {
+  compactor = start_command(command)
+  stop_when(compactor, () => read_file(".sales.draft") is not none)
   meanwhile()
   expect stored(".sales.draft").is_empty()
   compactor.signal(:cont)
@@ -107,6 +113,20 @@ test "deliveries don't wait for the copy, and the report counts them" with scena
     if was_copying != true { return }
     expect outcome.stdout.contains("caught up: 1 notice, 0 reminders, 0 marks")
     expect stored().ends_with("\n\n{body}\n\n")
+  })
+}
+
+test "deliveries don't wait while a long arrival is copied" with scenarios {
+  with_mailroom(() => {
+    fill_mailbox()
+    compactor = start_command("compact sales")
+    stop_when(compactor, () => read_file(".sales.draft") is not none)
+    _ = output_of("deliver sales C", "x".repeat(200_000))
+    stop_when(compactor, () => stored(".sales.draft").contains("xxx"))
+    run_all(["--wait 0s deliver sales D"])
+    compactor.signal(:cont)
+    expect compactor.wait_for_exit(1m) == 0
+    expect subjects() == ["B has arrived", "C has arrived", "D has arrived"]
   })
 }
 
