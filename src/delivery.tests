@@ -11,6 +11,15 @@ test "notices are numbered in each department" with scenarios {
   })
 }
 
+test "a reader is shown the whole body of a notice or a reminder" with scenarios {
+  with_mailroom(() => {
+    run_all(["deliver sales A", "read sales ann"])
+    _ = output_of("{each("deliver", "remind")} sales A", "\n From a\n>From b\nFrom c \n\n")
+    expect output_of("read sales ann").cut('\n').1
+      == "    \n     From a\n    >From b\n    From c \n    \n"
+  })
+}
+
 test "a notice starts on a new line after one that was cut short" with scenarios {
   with_mailroom(() => {
     _ = output_of("deliver sales A")

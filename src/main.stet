@@ -49,6 +49,11 @@ claim never uses files except [
 
 claim before acknowledge(header) { delivery.append returned header }
 
+// A notice's or a reminder's body is all of standard input, as it came.
+claim before delivery.append(_, _, event, body) {
+  event is :collected(_) or io.read_stdin returned body
+}
+
 fn acknowledge(header: Header) { Console.print(display.receipt(header)) }
 
 fn warn_of_unreadable(box: Mailbox, bytes: Size) {
