@@ -174,10 +174,11 @@ test "a mailbox that's restored during the copy isn't replaced" with scenarios {
     set_disk_fault(:slow(100ms))
     compactor = start_command("compact sales")
     wait_for(1m, () => read_file(".sales.draft") is not none)
+    backup: List<u8> = if each(true, false) { "restored".bytes } else { stored() }
     remove_file("sales.mbox")
-    write_file("sales.mbox", "restored")
+    write_file("sales.mbox", backup)
     expect compactor.wait_for_exit(1m) == 1
-    expect stored() == "restored".bytes and history_subjects().is_empty()
+    expect stored() == backup and history_subjects().is_empty()
   })
 }
 

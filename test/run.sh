@@ -39,3 +39,9 @@ test "$(stat -c %a room/sales.mbox room/history/sales/* | uniq)" = 640
   flock 9
   echo late | expect 75 sales.mbox --wait 50ms deliver sales B
 ) 9>> room/sales.mbox
+
+# README.md's way to edit a mailbox keeps a compaction out as well.
+(
+  flock 9
+  expect 75 .sales.lock --wait 50ms compact sales
+) 9< room/.sales.lock
