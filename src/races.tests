@@ -182,6 +182,19 @@ test "a mailbox that's restored during the copy isn't replaced" with scenarios {
   })
 }
 
+// Unlike `remove_file`, a save leaves the old file readable, so only the swap can notice.
+test "a mailbox that an editor saves during the copy isn't replaced" with scenarios {
+  with_mailroom(() => {
+    fill_mailbox()
+    edited = stored().replace("Parcel B", "Parcel ?")
+    outcome = between_passes("compact sales", () => {
+      main_host().run_function(() => io.save("sales.mbox", edited) catch e { panic("{e}") })
+    })
+
+    expect outcome.exit_code == 1 and stored() == edited and history_paths().is_empty()
+  })
+}
+
 test "a damaged notice that's repaired during a compaction isn't retired" with scenarios {
   with_mailroom(() => {
     fill_mailbox()
