@@ -21,13 +21,14 @@ The last one prints this, with a `caught up:` line too if messages arrived as it
 
 `--room FOLDER` uses another folder, and `--wait 30s` limits each wait for a lock. The exit code is
 1 for a failure, 2 for a wrong command line, 3 if the parcel isn't waiting, and 75 if a wait ran out.
+It's 101 or 141 if output was lost, and then a message may have been stored all the same.
 
 ## Files
 
 | Path | What it holds |
 |-|-|
 | sales.mbox | The mailbox. Each message has a checksum, so open it read-only in a mail program. |
-| history/sales/ | An mbox file for each compaction. You may archive or delete old ones. |
+| history/sales/ | An mbox file for each compaction. You may archive or delete old ones. Keep the newest, since its name gives the last number if the mailbox is damaged. |
 | readers/sales/ann/place | The number of the last message that ann was shown. |
 | .sales.lock/ | An empty folder, which a compaction locks. It stays, and never goes stale. |
 | .sales.draft, history/sales/*.pending | A compaction's work. After a crash, leave them for the next one to settle. |
@@ -42,12 +43,15 @@ draft over the mailbox. A writer that was waiting may still hold the old file. S
 it checks that the name still leads to that file, and otherwise starts again. **Any other program
 that appends has to make the same check,** so have scripts call `mailroom deliver`.
 
-Compacting 1 GB (4.6 million messages) took 3.2 s and 22 MB of memory. The 4,600 deliveries made
-meanwhile typically took 1 ms, and the slowest 74 ms.
+Compacting 1 GB (5.4 million messages, all retired) took 3.6 s and 15 MB of memory. The 3,400
+deliveries made meanwhile typically took 1 ms, and the slowest in three runs took 0.3 s.
 
 Text that isn't an intact message, such as half a delivery after a power cut, gets a warning and
 stays in the mailbox. Once you've looked at it, `mailroom compact sales --retire-unreadable` moves it
-to the history.
+to the history. To repair it by hand, keep compactions and deliveries out, and save only once:
+
+    mkdir -p .sales.lock
+    flock .sales.lock flock sales.mbox vi sales.mbox
 
 ## What's proved, and what's tested
 
@@ -61,20 +65,25 @@ Proved:
   only tested.
 - **Scans.** A scan's entries are the file's bytes, each once and in order. From the start of a line,
   it passes over no message and makes none up.
-- **Deliveries.** The message that's acknowledged was appended and synced. If the mailbox's numbers
-  rise, its number is above them all. That a waiter moves to the new file is only tested, and so is
-  refusing a parcel that isn't waiting.
+- **Deliveries.** The message that's acknowledged was appended and synced, and a notice's or a
+  reminder's body is exactly what was given. If the mailbox's numbers rise, its number is above them
+  all. That it has the department and the label from the command line is only tested. So are a
+  waiter's move to the new file, and refusing a parcel that isn't waiting.
 - **Copying.** A compaction writes each entry whole, once and in order, to one of its two files. The
   draft gets exactly the notices and reminders with no later mark for their parcel in the snapshot,
-  and unreadable text unless that's to be retired. It holds no lock on the mailbox as it does so.
+  and unreadable text unless that's to be retired. It holds no lock on the mailbox as it does so,
+  and it stops at a size that it read between two writers' turns. That a long arrival is copied
+  before the lock is taken is only tested.
 - **The swap.** It comes after the history file is synced, under the lock of the file that was copied,
-  once all that has arrived since the snapshot is in the draft and synced.
+  once all that has arrived since the snapshot is in the draft and synced. It leaves out only a line
+  break that ends the snapshot's half line.
 - **Settling.** An interrupted run's pending files are discarded only if its draft is still there, and
   the draft goes last. Otherwise they're all published, after the swap is synced. Nothing else is
   removed. That these steps keep each message exactly once through a crash is only tested.
 - **Readers.** If the mailbox's numbers rise, a read picks exactly the messages above the reader's
   place, other than compactions' records, each once and in order. It saves the highest number as the
-  new place, after the output is written and the mailbox is synced. The printed text is only tested.
+  new place, after the output is written and the mailbox is synced. The printed text is only tested,
+  and so is refusing a place that's past the end.
 - **Numbers.** They go on rising when a message is appended after a whole line, and a compaction's
   record has a number as high as any before it. That they rise across a compaction, and that a damaged
   message's number isn't used again, are only tested.
@@ -83,6 +92,7 @@ Tested:
 - The files' bytes, the reports and the readers' places, against a plain model on generated commands.
 - Numbers and readers' places, on generated commands with torn and damaged messages in between.
 - Deliveries, marks and reads that overlap a compaction, with a pause at each file operation.
+- A torn end, an edit or an archived history folder during a compaction.
 - A kill, a power cut or a failing disk at each step of a delivery or a compaction, in simulation.
 - The built program, with a waiter that holds the replaced file, a crowd of writers beside
   compactions that are killed, and a mailbox of over 100 MB.
