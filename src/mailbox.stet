@@ -115,7 +115,8 @@ pub fn Snapshot.survey(self) -> Survey {
 
   var survey = Survey { shelf: Shelf.new() }, scan = Scan(@file, 0, @size)
   while scan.next() is some(entry) {
-    invariant identical(scan.file, @file)
+    // The shelf is told of the messages in order.
+    invariant survey.shelf.last_at < scan.at
     invariant every contents: List<u8> {
       if @holds(contents) {
         scan.follows(contents)
