@@ -20,6 +20,9 @@
 - Should numbers go on from the highest ever used after a restore from a backup? We go on from the
   backup's last, so a reader whose place was kept can miss new notices. The alternative is a counter
   outside the mailbox, which each delivery would have to sync.
+- Should a compaction put a divider between two unreadable texts that it brings together? We add
+  nothing. So a blank line from another program can complete a message that was torn just before its
+  own, and that message then counts, though it was never acknowledged.
 
 ## Rules that always hold
 1. A notice or a mark that was acknowledged is never lost, even if it came during a compaction.
