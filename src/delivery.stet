@@ -1,5 +1,6 @@
 // Adds messages to a mailbox. Each is durable by the time that its header is returned.
 import io
+import ./collector { Collector }
 import ./entries { Scan, are_at_most, numbers_rise }
 import ./mailbox { Mailbox }
 import ./message { Event, Header, Parcel }
@@ -17,8 +18,10 @@ pub fn remind(box: Mailbox, parcel: Parcel, body: [u8]) -> Header {
   append(box, turn_for_waiting(box, parcel), :reminder(parcel), body)
 }
 
-pub fn collect(box: Mailbox, parcel: Parcel) -> Header {
-  append(box, turn_for_waiting(box, parcel), :collected(parcel), "")
+pub fn collect(box: Mailbox, parcel: Parcel, name: Collector?) -> Header {
+  claim before append(_, _, _, body) { collector.named_in(body) == name }
+
+  append(box, turn_for_waiting(box, parcel), :collected(parcel), collector.mark_body(name))
 }
 
 // Returns a turn during which the parcel is waiting. It reads the mailbox before it takes the lock,

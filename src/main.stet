@@ -3,6 +3,8 @@ must only panic explicitly
 
 import cli
 import io
+import system
+import ./collector { Collector }
 import ./compaction
 import ./delivery
 import ./display
@@ -19,16 +21,23 @@ data Options {
 
 type Command =
   | deliver(department: Department, parcel: Parcel)  // add a notice, whose body is standard input
-  | remind(department: Department, parcel: Parcel)   // add a reminder, whose body is standard input
-  | collect(department: Department, parcel: Parcel)  // mark a parcel as collected
-  | list(department: Department)                     // list the parcels that are waiting
-  | read(department: Department, reader: Name)       // print the messages that are new to a reader
+  | remind(department: Department, parcel: Parcel)  // add a reminder, whose body is standard input
+  | collect(department: Department, parcel: Parcel, CollectOptions)  // mark a parcel as collected
+  | list(department: Department)  // list the parcels that are waiting
+  | read(department: Department, reader: Name)  // print the messages that are new to a reader
   | compact(department: Department, CompactOptions)  // move collected parcels to the history
+
+data CollectOptions {
+  name: cli.AnyText?,  // record who took the parcel
+}
+  where name is none or parse_collector(name) is not none,
+    "--by must be UTF-8 text that isn't blank and has no control character"
 
 data CompactOptions {
   retire_unreadable: Bool,  // also move text that isn't an intact message
 }
 
+CollectOptions is cli.Cli { name as "--by NAME" }
 CompactOptions is cli.Cli
 Options is cli.Cli { room as "--room FOLDER", command as "COMMAND" }
 
@@ -52,6 +61,10 @@ claim before acknowledge(header) { delivery.append returned header }
 // A notice's or a reminder's body is all of standard input, as it came.
 claim before delivery.append(_, _, event, body) {
   event is :collected(_) or io.read_stdin returned body
+}
+
+fn parse_collector(argument: cli.AnyText?) -> Collector? {
+  collector.parse(system.raw_name_bytes((try argument).text()))
 }
 
 fn acknowledge(header: Header) { Console.print(display.receipt(header)) }
@@ -87,7 +100,9 @@ fn run(options: Options) {
     :remind(department, parcel) => {
       acknowledge(delivery.remind(options.open(department), parcel, io.read_stdin()))
     }
-    :collect(department, parcel) => acknowledge(delivery.collect(options.open(department), parcel))
+    :collect(department, parcel, choices) => {
+      acknowledge(delivery.collect(options.open(department), parcel, parse_collector(choices.name)))
+    }
     :list(department) => list(options.open(department))
     :compact(department, choices) => compact(options.open(department), choices)
     :read(department, reader) => {
