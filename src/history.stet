@@ -17,7 +17,7 @@ pub data Staged { draft: io.File, pending: io.File, path: Text }
 // A file in the folder. Its `run` counts from 1, and that run saw messages up to number `through`.
 data Batch { run: Size, through: Size }
 
-const pending_suffix = ".pending"
+pub const pending_suffix = ".pending"
 
 fn folder_path(box: Mailbox) -> Text { "history/{box.department}" }
 
@@ -27,11 +27,24 @@ fn draft_lock_path(box: Mailbox) -> Text { ".{box.department}.lock" }
 
 fn Batch.file_name(self) -> Text { "{@run.zero_pad(6)}-through-{@through}.mbox" }
 
-fn batches(names: [Text]) -> List<Batch> {
-  names.filter_map(name => {
-    (run, through) = (try name.strip_suffix(".mbox")).cut_text("-through-")
-    Batch { run: try message.parse_size(run), through: try message.parse_size(try through) }
-  })
+fn parse_batch(name: Str) -> Batch? {
+  (run, through) = (try name.strip_suffix(".mbox")).cut_text("-through-")
+  Batch { run: try message.parse_size(run), through: try message.parse_size(try through) }
+}
+
+fn batches(names: [Text]) -> List<Batch> { names.filter_map(name => parse_batch(name)) }
+
+// Whether a compaction could have given the file its name, pending or published.
+pub fn is_batch(path: Str) -> Bool {
+  name = (path.cut_last('/').1 else path).trim_suffix(pending_suffix)
+  parse_batch(name) is some(batch) and batch.run > 0 and batch.file_name() == name
+}
+
+// All that's in the folder, as paths from the room.
+pub fn list_paths(box: Mailbox) -> List<Text> {
+  folder = folder_path(box)
+  names = box.room.list_names(folder) catch io.Error { reason: :missing, .. } { return [] }
+  names.map(name => "{folder}/{name}")
 }
 
 // The highest message number that any committed run has seen, or 0 if there has been none.

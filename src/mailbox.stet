@@ -46,8 +46,10 @@ pub fn Mailbox.open_side_folder(self, path: Str) -> io.Folder {
 // during the wait, the appender lets go of the old one, and waits for the one that has the name.
 pub fn Mailbox.take_turn(self) -> io.Appender { @room.open_appender(@path(), wait: @wait) }
 
-pub fn Mailbox.is_current(self, file: io.File) -> Bool {
-  @room.stat(@path()) is some(named) and named.is_same_file(file.stat())
+pub fn Mailbox.is_current(self, file: io.File) -> Bool { @has_file(@path(), file) }
+
+pub fn Mailbox.has_file(self, path: Str, file: io.File) -> Bool {
+  @room.stat(path) is some(named) and named.is_same_file(file.stat())
 }
 
 pub fn Mailbox.snapshot(self) -> Snapshot {

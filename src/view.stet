@@ -1,0 +1,81 @@
+// The files that held a department's messages at one moment, each message in exactly one of them.
+//
+// Only a compaction's swap moves messages from the mailbox to the history. So this keeps no
+// compaction out, and instead starts again if one got in the way.
+import io
+import ./history { pending_suffix }
+import ./mailbox { Mailbox, Snapshot }
+
+// `paths` has the history files and the mailbox. `skipped` has what's in the history folder under a
+// name that no compaction gives.
+//
+// It keeps open only the files that a compaction may rename or replace, as there may be thousands.
+pub type View {
+  box: read Mailbox,
+  pub readonly paths: List<Text>,
+  pub readonly skipped: List<Text>,
+  pub readonly mailbox: Snapshot,
+  pending: Map<Text, Snapshot>,
+}
+
+pub fn open(box: Mailbox) -> View {
+  loop {
+    if try_open(box) is some(view) { return view }
+  }
+}
+
+// Returns none if a compaction got in the way.
+fn try_open(box: Mailbox) -> View? {
+  snapshot = box.snapshot()
+  listed = history.list_paths(box)
+  pending = try open_committed(box, listed)
+
+  // A listing can miss a file that's published during it, but two listings can't both.
+  if history.list_paths(box) != listed or not box.is_current(snapshot.file) { return none }
+
+  published = listed.filter(path => history.is_batch(path) and not path.ends_with(pending_suffix))
+  skipped = listed.filter(path => not history.is_batch(path))
+  paths = published + pending.keys() + [box.path()]
+  View { box, paths, skipped, mailbox: snapshot, pending }
+}
+
+// Opens the pending files of runs that have swapped. Returns none if a compaction got in the way.
+fn open_committed(box: Mailbox, listed: [Text]) -> Map<Text, Snapshot>? {
+  var committed = Map<Text, Snapshot>()
+
+  // A run publishes all that was committed before it makes its draft.
+  if has_draft(box) { return committed }
+
+  for path in listed {
+    if not history.is_batch(path) or not path.ends_with(pending_suffix) { continue }
+    pending = open_whole(box, path) catch e {
+      if e.reason is :missing or has_draft(box) { return none }
+      fail e
+    }
+
+    // A new run may have taken the name of one that was discarded. A file is only known to be
+    // committed once it has outlived a moment with no draft.
+    if has_draft(box) or not box.has_file(path, pending.file) { return none }
+
+    // On some disks a file has both names as it's published.
+    if not box.has_file(path.trim_suffix(pending_suffix), pending.file) {
+      committed[path] = pending
+    }
+  }
+
+  committed
+}
+
+fn has_draft(box: Mailbox) -> Bool { box.room.exists(history.draft_path(box)) }
+
+fn open_whole(box: Mailbox, path: Str) -> Snapshot {
+  file = box.room.open(path)
+  size = file.size()
+  Snapshot { file, size }
+}
+
+pub fn View.with_file<T: Owned>(self, path: Str, search: fn(Snapshot) -> T fails io.Error) -> T {
+  if path == @box.path() { return search(@mailbox) }
+  if @pending.get(path) is some(pending) { return search(pending) }
+  search(open_whole(@box, path))
+}
