@@ -45,3 +45,13 @@ fn counts(tally: Tally) -> Text {
   if tally.unreadable_bytes == 0 { return text }
   "{text}, and {tally.unreadable_bytes.with_noun("unreadable byte", "unreadable bytes")}"
 }
+
+pub fn warn_of_unreadable(path: Str, bytes: Size) {
+  if bytes > 0 {
+    Log.line("mailroom: {path}: bytes that aren't an intact message: {bytes}")
+  }
+}
+
+pub fn warn_of_skipped(path: Str) {
+  Log.line("mailroom: {path}: skipped, since no compaction gives that name")
+}

@@ -8,6 +8,7 @@ import ./collector { Collector }
 import ./compaction
 import ./delivery
 import ./display
+import ./lookup
 import ./mailbox { Department, Mailbox, Name }
 import ./message { Header, Parcel }
 import ./readers
@@ -26,6 +27,7 @@ type Command =
   | list(department: Department)  // list the parcels that are waiting
   | read(department: Department, reader: Name)  // print the messages that are new to a reader
   | compact(department: Department, CompactOptions)  // move collected parcels to the history
+  | trace(department: Department, parcel: Parcel)  // print all of a parcel's messages
 
 data CollectOptions {
   name: cli.AnyText?,  // record who took the parcel
@@ -43,6 +45,7 @@ Options is cli.Cli { room as "--room FOLDER", command as "COMMAND" }
 
 const exit_failed: u8 = 1
 const exit_not_waiting: u8 = 3
+const exit_no_record: u8 = 3
 const exit_try_again: u8 = 75  // EX_TEMPFAIL, which mail systems know
 
 // Nothing else changes a file, so a new command can't go round the claims on these.
@@ -69,26 +72,25 @@ fn parse_collector(argument: cli.AnyText?) -> Collector? {
 
 fn acknowledge(header: Header) { Console.print(display.receipt(header)) }
 
-fn warn_of_unreadable(box: Mailbox, bytes: Size) {
-  if bytes > 0 {
-    Log.line("mailroom: {box.path()}: bytes that aren't an intact message: {bytes}")
-  }
-}
-
 fn list(box: Mailbox) {
   survey = box.snapshot().survey()
   for line in display.waiting_lines(survey.shelf) { Console.print(line) }
-  warn_of_unreadable(box, survey.tally.unreadable_bytes)
+  display.warn_of_unreadable(box.path(), survey.tally.unreadable_bytes)
 }
 
 fn compact(box: Mailbox, options: CompactOptions) {
   report = compaction.compact(box, options.retire_unreadable)
   for line in display.report_lines(report) { Console.print(line) }
-  warn_of_unreadable(box, report.kept.unreadable_bytes)
+  display.warn_of_unreadable(box.path(), report.kept.unreadable_bytes)
 }
 
 fn Options.open(self, department: Department) -> Mailbox {
   room = io.Folder.open_to_edit(@room?.path() else ".")
+  Mailbox { room, department, wait: @wait else forever }
+}
+
+fn Options.open_to_read(self, department: Department) -> Mailbox {
+  room = io.Folder.open_to_read(@room?.path() else ".")
   Mailbox { room, department, wait: @wait else forever }
 }
 
@@ -107,8 +109,9 @@ fn run(options: Options) {
     :compact(department, choices) => compact(options.open(department), choices)
     :read(department, reader) => {
       box = options.open(department)
-      warn_of_unreadable(box, readers.print_unread(box, reader))
+      display.warn_of_unreadable(box.path(), readers.print_unread(box, reader))
     }
+    :trace(department, parcel) => lookup.print_trace(options.open_to_read(department), parcel)
   }
 }
 
@@ -118,6 +121,8 @@ pub fn main() -> u8 {
     return match failure {
       delivery.NotWaiting(e) =>
         io.report(exit_not_waiting, "mailroom: parcel {e.parcel} isn't waiting")
+      lookup.NoRecord(e) =>
+        io.report(exit_no_record, "mailroom: no record of parcel {system.unquoted_line(e.parcel)}")
       readers.LostPlace(e) => io.report(
         exit_failed,
         "mailroom: {e.path} isn't a place in this mailbox; remove it to read from the start",

@@ -1,0 +1,166 @@
+import time
+import server/scenarios { CommandResult, main_host, remove_file, run_command, write_file }
+import ./message { Event, Header }
+import ./scene { append_raw, numbers_in, output_of, run_all, stored, with_mailroom }
+
+const first_batch = "history/sales/000001-through-5.mbox"
+
+const first_parcel = """
+  #1 Parcel P-17 has arrived (2027-01-04T09:00:00Z)
+      From Acme Ltd
+  #3 Parcel P-17 is still waiting (2027-01-05T09:00:00Z)
+      Please fetch it
+  #5 Parcel P-17 was collected (2027-01-05T23:59:59Z)
+      Collected by front desk
+
+  """
+
+const second_parcel = "#7 Parcel P-17 has arrived (2027-01-07T08:30:00Z)\n    A new box\n"
+
+type Compaction = finished | killed_before_swap | killed_after_swap
+
+fn encoded(number: Size, sent: Str, event: Event, body: Str) -> List<u8> {
+  message.encode(Header { number, sent: time.parse(sent) else panic("bad time"), event }, body)
+}
+
+fn fill_room(compaction: Compaction = :finished) {
+  notice = encoded(1, "2027-01-04T09:00:00Z", :notice("P-17"), "From Acme Ltd\n")
+  tube = encoded(2, "2027-01-04T10:00:00Z", :notice("P-18"), "A long tube\n")
+  reminder = encoded(3, "2027-01-05T09:00:00Z", :reminder("P-17"), "Please fetch it\n")
+  neighbor = encoded(4, "2027-01-05T11:00:00Z", :notice("P-170"), "Next to P-17 and P-1\n")
+  mark = encoded(5, "2027-01-05T23:59:59.900Z", :collected("P-17"), "Collected by front desk\n")
+  moved = "Finished messages were moved to {first_batch}\n"
+  draft = tube + neighbor + encoded(5, "2027-01-05T23:59:59.950Z", :compacted, moved)
+  later = encoded(6, "2027-01-06T00:00:00Z", :collected("P-18"), "")
+    + encoded(7, "2027-01-07T08:30:00Z", :notice("P-17"), "A new box\n")
+
+  suffix = if compaction is :finished { "" } else { ".pending" }
+  write_file(first_batch + suffix, notice + reminder + mark)
+  match compaction {
+    :finished => write_file("sales.mbox", draft + later)
+    :killed_after_swap => write_file("sales.mbox", draft)
+    :killed_before_swap => {
+      write_file(".sales.draft", draft)
+      write_file("sales.mbox", notice + tube + reminder + neighbor + mark + later)
+    }
+  }
+}
+
+fn edit_file(path: Str, from: Str, to: Str) { write_file(path, stored(path).replace(from, to)) }
+
+fn each_lookup() -> Str { "trace sales P-17" }
+
+test "a trace shows every parcel with exactly that label" with scenarios {
+  with_mailroom(() => {
+    fill_room(each(:finished, :killed_before_swap))
+    expect run_command("trace sales P-17")
+      == CommandResult { stdout: "{first_parcel}{second_parcel}P-17 is waiting\n" }
+  })
+}
+
+test "a trace finds what a killed compaction hadn't published" with scenarios {
+  with_mailroom(() => {
+    fill_room(:killed_after_swap)
+    expect run_command("trace sales P-17")
+      == CommandResult { stdout: "{first_parcel}P-17 isn't waiting\n" }
+  })
+}
+
+test "a label that no message has is told apart from a collected one" with scenarios {
+  label = each("P-1", "p-17", "a=\"b\"")
+  with_mailroom(() => {
+    fill_room()
+    expect run_command("trace sales '{label}'")
+      == CommandResult { exit_code: 3, stderr: "mailroom: no record of parcel {label}\n" }
+  })
+}
+
+test "a parcel whose retired mark is damaged still isn't waiting" with scenarios {
+  with_mailroom(() => {
+    run_all(["deliver sales A", "collect sales A", "compact sales"])
+    edit_file("history/sales/000001-through-2.mbox", "was collected", "was damaged")
+    expect output_of("trace sales A")
+      == "#1 Parcel A has arrived (2027-03-01T09:00:00Z)\nA isn't waiting\n"
+  })
+}
+
+test "a reminder that's repaired after its mark was retired is traced in order" with scenarios {
+  with_mailroom(() => {
+    run_all(["deliver sales A", "remind sales A", "collect sales A"])
+    edit_file("sales.mbox", "still", "STILL")
+    run_all(["compact sales"])
+    edit_file("sales.mbox", "STILL", "still")
+    printed = output_of("trace sales A")
+    expect numbers_in(printed) == [1, 2, 3]
+    expect printed.ends_with("\nA is waiting\n") and output_of("list sales").starts_with("A since")
+  })
+}
+
+test "archived files count again once they're back, though runs started again" with scenarios {
+  with_mailroom(() => {
+    round = ["deliver sales A", "collect sales A", "compact sales"]
+    for _ in 0..2 { run_all(round) }
+    paths = ["history/sales/000001-through-2.mbox", "history/sales/000002-through-4.mbox"]
+    archive = paths.map(path => stored(path))
+    for path in paths { remove_file(path) }
+    run_all(round)
+    expect numbers_in(output_of("trace sales A")) == [5, 6]
+
+    for index, path in paths { write_file(path, archive[index]) }
+    expect numbers_in(output_of("trace sales A")) == [1, 2, 3, 4, 5, 6]
+  })
+}
+
+test "a lookup warns once of each stray file and each damaged one, and goes on" with scenarios {
+  lookup = each_lookup()
+  with_mailroom(() => {
+    fill_room()
+    stdout = output_of(lookup)
+    write_file("{first_batch}.gz", stored(first_batch))
+    write_file("history/sales/000002-through-5.mbox", "junk\n")
+    write_file(first_batch, concat(["more junk\n", stored(first_batch), "!"]))
+    append_raw("Fro")
+    stderr = """
+      mailroom: {first_batch}.gz: skipped, since no compaction gives that name
+      mailroom: history/sales/000002-through-5.mbox: bytes that aren't an intact message: 5
+      mailroom: {first_batch}: bytes that aren't an intact message: 11
+      mailroom: sales.mbox: bytes that aren't an intact message: 3
+
+      """
+    expect run_command(lookup) == CommandResult { stdout, stderr }
+  })
+}
+
+test "a history file that can't be read is a failure that names it" with scenarios {
+  is_published = each(true, false)
+  with_mailroom(() => {
+    fill_room(if is_published { :finished } else { :killed_after_swap })
+    path = first_batch + if is_published { "" } else { ".pending" }
+    main_host().edit_disk(disk => disk.denied = [path])
+    expect run_command(each_lookup())
+      == CommandResult { exit_code: 1, stderr: "mailroom: \"{path}\": access is denied\n" }
+  })
+}
+
+test "a missing mailbox fails as it does for list, even with a history" with scenarios {
+  with_mailroom(() => {
+    fill_room()
+    remove_file("sales.mbox")
+    outcome = run_command(each_lookup())
+    expect outcome.exit_code == 1 and outcome == run_command("list sales")
+  })
+}
+
+test "a lookup tries no change to the disk, even where there's work to settle" with scenarios {
+  with_mailroom(() => {
+    if each(true, false) {
+      fill_room(each(Compaction.all))
+    } else {
+      run_all(["deliver sales P-17"])
+    }
+
+    before = main_host().edit_disk(disk => disk.changes_tried)
+    run_all([each_lookup()])
+    expect main_host().edit_disk(disk => disk.changes_tried) == before
+  })
+}
