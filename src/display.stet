@@ -1,9 +1,10 @@
 // What the commands print.
 import printf
 import time
+import ./collector
 import ./compaction { Report }
-import ./message { Header }
-import ./shelf { Shelf }
+import ./message { Header, Parcel }
+import ./shelf { Shelf, Waiting }
 import ./tally { Tally }
 
 fn timestamp(moment: Moment) -> Text { time.Timestamp.of(moment).format_fixed(0) }
@@ -23,10 +24,22 @@ pub fn full_text(header: Header, body: [u8]) -> Text {
 
 // A line for each waiting parcel, in the order that they arrived.
 pub fn waiting_lines(shelf: Shelf) -> List<Text> {
-  shelf.parcels.entry_list().sorted_by(entry => entry.value.first_at).map(entry => {
-    reminders = entry.value.reminders.with_noun("reminder", "reminders")
-    "{entry.key} since {timestamp(entry.value.since)}, {reminders}"
-  })
+  in_order = shelf.parcels.entry_list().sorted_by(entry => entry.value.first_at)
+  in_order.map(entry => waiting_line(entry.key, entry.value))
+}
+
+fn waiting_line(parcel: Parcel, waiting: Waiting) -> Text {
+  reminders = waiting.reminders.with_noun("reminder", "reminders")
+  "{parcel} since {timestamp(waiting.since)}, {reminders}"
+}
+
+// `waited` is none if the mark is all that's left of the parcel's messages.
+pub fn log_line(parcel: Parcel, waited: Waiting?, collected: Moment, mark_body: [u8]) -> Text {
+  var line =
+    waited.map(waiting => waiting_line(parcel, waiting)) else "{parcel} since unknown, 0 reminders"
+  line.add(", collected {timestamp(collected)}")
+  if collector.named_in(mark_body) is some(name) { line.add(" by {name}") }
+  printf.replace_control_chars(line) + "\n"
 }
 
 pub fn report_lines(report: Report) -> List<Text> {

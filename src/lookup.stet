@@ -2,7 +2,7 @@
 import io
 import ./mailbox { Mailbox }
 import ./message { Parcel }
-import ./search
+import ./search { Period }
 import ./view
 
 pub data NoRecord { parcel: Parcel }
@@ -16,4 +16,9 @@ pub fn print_trace(box: Mailbox, parcel: Parcel) {
     is_waiting = records.mailbox.survey().shelf.parcels.has(parcel)
     add(if is_waiting { "{parcel} is waiting\n" } else { "{parcel} isn't waiting\n" })
   })
+}
+
+pub fn print_log(box: Mailbox, period: Period) {
+  records = view.open(box)
+  io.with_stdout(add => _ = search.show_matches(records, :marks(period), add))
 }

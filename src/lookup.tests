@@ -17,6 +17,11 @@ const first_parcel = """
 
 const second_parcel = "#7 Parcel P-17 has arrived (2027-01-07T08:30:00Z)\n    A new box\n"
 
+const first_line =
+  "P-17 since 2027-01-04T09:00:00Z, 1 reminder, collected 2027-01-05T23:59:59Z by front desk\n"
+
+const second_line = "P-18 since 2027-01-04T10:00:00Z, 0 reminders, collected 2027-01-06T00:00:00Z\n"
+
 type Compaction = finished | killed_before_swap | killed_after_swap
 
 fn encoded(number: Size, sent: Str, event: Event, body: Str) -> List<u8> {
@@ -48,7 +53,7 @@ fn fill_room(compaction: Compaction = :finished) {
 
 fn edit_file(path: Str, from: Str, to: Str) { write_file(path, stored(path).replace(from, to)) }
 
-fn each_lookup() -> Str { "trace sales P-17" }
+fn each_lookup() -> Str { each("trace sales P-17", "log sales") }
 
 test "a trace shows every parcel with exactly that label" with scenarios {
   with_mailroom(() => {
@@ -162,5 +167,76 @@ test "a lookup tries no change to the disk, even where there's work to settle" w
     before = main_host().edit_disk(disk => disk.changes_tried)
     run_all([each_lookup()])
     expect main_host().edit_disk(disk => disk.changes_tried) == before
+  })
+}
+
+test "the log has a line for each mark" with scenarios {
+  with_mailroom(() => {
+    fill_room(each(:finished, :killed_before_swap))
+    expect run_command("log sales") == CommandResult { stdout: first_line + second_line }
+  })
+}
+
+test "the log's dates include both ends, and go by the mark's time" with scenarios {
+  with_mailroom(() => {
+    fill_room()
+    expect output_of("log sales --from 2027-01-05 --to 2027-01-05") == first_line
+    expect output_of("log sales --to 2027-01-05") == first_line
+    expect output_of("log sales --from 2027-01-06") == second_line
+    expect output_of("log sales --from 0000-01-01 --to 9999-12-31") == first_line + second_line
+    expect run_command("log sales --to 2027-01-04") == CommandResult {}
+    expect run_command("log sales --from 2028-02-29") == CommandResult {}
+  })
+}
+
+test "an impossible date or a period that runs backward is a wrong command line" with scenarios {
+  with_mailroom(() => {
+    fill_room()
+    expect run_command("log sales --from 2027-01-06 --to 2027-01-05").exit_code == 2
+    for date in ["2027-02-29", "2027-13-01", "2027-1-5", "20270105", "2027-01-05T00:00:00Z", "''"] {
+      expect run_command("log sales --from {date}").exit_code == 2
+      expect run_command("log sales --to {date}").exit_code == 2
+    }
+  })
+}
+
+test "only intact messages count in a line of the log" with scenarios {
+  with_mailroom(() => {
+    fill_room()
+    rest = "collected 2027-01-05T23:59:59Z by front desk\n{second_line}"
+    edit_file(first_batch, "Acme", "Acne")
+    expect output_of("log sales") == "P-17 since 2027-01-05T09:00:00Z, 1 reminder, {rest}"
+
+    edit_file(first_batch, "fetch", "fitch")
+    mark_at = stored(first_batch).cut_bytes("From mailroom Tue Jan  5 23:59:59").0.size
+    expect run_command("log sales") == CommandResult {
+      stdout: "P-17 since unknown, 0 reminders, {rest}",
+      stderr: "mailroom: {first_batch}: bytes that aren't an intact message: {mark_at}\n",
+    }
+  })
+}
+
+test "a parcel whose retired mark is damaged doesn't join the next of its label" with scenarios {
+  with_mailroom(() => {
+    fill_room()
+    edit_file(first_batch, "front desk", "front door")
+    run_all(["collect sales P-17"])
+    expect output_of("log sales")
+      == "{second_line}P-17 since 2027-01-07T08:30:00Z, 0 reminders, collected 2027-03-01T09:00:00Z\n"
+  })
+}
+
+test "no name or body adds a line to the log" with scenarios {
+  (body, ending) = each(
+    ("Collected by Bo\n{second_line}", ""),
+    ("Collected by Bo\r{second_line}", ""),
+    ("Collected by Bo\u{2028}P-18\n", " by Bo\u{fffd}P-18"),
+  )
+  with_mailroom(() => {
+    sent = "2027-01-04T09:00:00Z"
+    forged = encoded(9, sent, :collected("B"), "Collected by Al\n").utf8_lossy()
+    write_file("sales.mbox", encoded(1, sent, :notice("A"), forged))
+    append_raw(encoded(2, sent, :collected("A"), body))
+    expect output_of("log sales") == "A since {sent}, 0 reminders, collected {sent}{ending}\n"
   })
 }

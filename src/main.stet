@@ -4,6 +4,7 @@ must only panic explicitly
 import cli
 import io
 import system
+import time
 import ./collector { Collector }
 import ./compaction
 import ./delivery
@@ -12,6 +13,7 @@ import ./lookup
 import ./mailbox { Department, Mailbox, Name }
 import ./message { Header, Parcel }
 import ./readers
+import ./search { Period }
 
 // Keeps each department's parcel notices in one mailbox file.
 data Options {
@@ -28,6 +30,7 @@ type Command =
   | read(department: Department, reader: Name)  // print the messages that are new to a reader
   | compact(department: Department, CompactOptions)  // move collected parcels to the history
   | trace(department: Department, parcel: Parcel)  // print all of a parcel's messages
+  | log(department: Department, LogOptions)  // list the parcels that were collected
 
 data CollectOptions {
   name: cli.AnyText?,  // record who took the parcel
@@ -39,8 +42,14 @@ data CompactOptions {
   retire_unreadable: Bool,  // also move text that isn't an intact message
 }
 
+data LogOptions {
+  from: time.Date?,  // leave out what was collected before this day, in UTC
+  to: time.Date?,    // leave out what was collected after this day
+} where not (from is some(first) and to is some(last) and first > last), "--from is after --to"
+
 CollectOptions is cli.Cli { name as "--by NAME" }
 CompactOptions is cli.Cli
+LogOptions is cli.Cli { from as "--from DATE", to as "--to DATE" }
 Options is cli.Cli { room as "--room FOLDER", command as "COMMAND" }
 
 const exit_failed: u8 = 1
@@ -112,6 +121,9 @@ fn run(options: Options) {
       display.warn_of_unreadable(box.path(), readers.print_unread(box, reader))
     }
     :trace(department, parcel) => lookup.print_trace(options.open_to_read(department), parcel)
+    :log(department, days) => {
+      lookup.print_log(options.open_to_read(department), Period { from: days.from, to: days.to })
+    }
   }
 }
 

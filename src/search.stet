@@ -3,24 +3,35 @@
 // Numbers rise within a file. But a damaged message stays behind as later ones are retired, so once
 // it's repaired, no order of whole files is right. This merges them, with one open at a time.
 import io
+import time
 import ./display
 import ./entries { Scan }
 import ./mailbox { Snapshot }
 import ./message { Header, Message, Parcel }
+import ./shelf { Shelf }
 import ./view { View }
 
-pub type Query = about(Parcel)
+// Days in UTC. Both ends are included.
+pub data Period { from: time.Date?, to: time.Date? }
+
+pub type Query = about(Parcel) | marks(Period)
 
 // How far the search of one file has got.
-type Pass { path: Text, at: Size = 0, unreadable_bytes: Size = 0 }
-  claim @unreadable_bytes <= @at
+//
+// A mark is retired together with its parcel's other messages. So a shelf that's told of just this
+// file has what `list` showed of each parcel before its mark.
+type Pass { path: Text, at: Size = 0, unreadable_bytes: Size = 0, shelf: Shelf = Shelf.new() }
+  claim @unreadable_bytes <= @at and @shelf.last_at < @at
 
 // `number` is that of the next message that the pass will show.
 data Queued { number: Size, pass: Pass }
 
+fn Period.has(self, day: time.Date) -> Bool { (@from else day) <= day and day <= (@to else day) }
+
 fn Query.matches(self, header: Header) -> Bool {
   match self {
     :about(parcel) => header.event.is_about(parcel)
+    :marks(period) => header.event is :collected(_) and period.has(time.date(header.sent))
   }
 }
 
@@ -32,7 +43,8 @@ pub fn show_matches(view: View, query: Query, add: fn([u8]) fails io.Error) -> B
   for path in view.paths {
     var probe = Pass { path }
     if view.with_file(path, file => probe.show_up_to(-1, file, query, add)) is some(number) {
-      queue.push(Queued { number, pass: probe }, is_earlier)
+      // It starts again when its turn comes, so that the queue doesn't hold every file's shelf.
+      queue.push(Queued { number, pass: Pass { path } }, is_earlier)
     }
   }
 
@@ -63,7 +75,11 @@ fn Pass.show_up_to(
     if entry.intact is some(found) {
       if query.matches(found.header) {
         if found.header.number > highest { return found.header.number }
-        show(found, scan.bytes(), add)
+        show(query, @shelf, found, scan.bytes(), add)
+      }
+
+      if query is :marks(_) {
+        @shelf.record(entry.at, found.header.event, found.header.sent)
       }
     } else {
       @unreadable_bytes += entry.size()
@@ -76,8 +92,13 @@ fn Pass.show_up_to(
   none
 }
 
-fn show(found: Message, bytes: [u8], add: fn([u8]) fails io.Error) {
+fn show(query: Query, shelf: Shelf, found: Message, bytes: [u8], add: fn([u8]) fails io.Error) {
   require bytes.size == found.size
 
-  add(display.full_text(found.header, found.body(bytes)))
+  body = found.body(bytes)
+  if query is :marks(_) and found.header.event is :collected(parcel) {
+    add(display.log_line(parcel, shelf.parcels.get(parcel), found.header.sent, body))
+  } else {
+    add(display.full_text(found.header, body))
+  }
 }
