@@ -1,7 +1,9 @@
 // Numbers and readers' places, over generated commands with damage in between. The proofs cover one
 // command at a time, and not what a damaged message used to be.
 import server/scenarios { run_command, write_file }
-import ./scene { append_raw, numbers_in, run_all, stored, unread, with_mailroom }
+import ./scene {
+  append_raw, history_paths, numbers_in, output_of, run_all, stored, unread, with_mailroom,
+}
 
 type Label = a | b
 type Reader = ann | bo
@@ -78,4 +80,29 @@ test "a number isn't used again when messages that skipped ahead are damaged" wi
     :damage_last,
     :damage_last,
   ]))
+}
+
+test "once all damage is repaired, lookups show every message in order" (steps: Steps)
+    with scenarios {
+  with_mailroom(() => {
+    opening: List<Step> = [:damage_last, :deliver(:b), :collect(:a), :compact]
+    check(opening + steps)
+    var headers = List<List<Text>>()
+    for path in history_paths() + ["sales.mbox"] {
+      write_file(path, stored(path).replace("date:", "Date:"))
+      for line in stored(path).utf8_lossy().lines() {
+        if line.starts_with("X-Mailroom: ") { headers.push(line.words().map(word => Text(word))) }
+      }
+    }
+
+    for label in Label.all {
+      about = headers.filter(words => words.get(6) == label.name)
+      expect numbers_in(output_of("trace sales {label.name}"))
+        == about.filter_map(words => words[3].to_int()).sorted()
+    }
+
+    marks = headers.filter(words => words.get(5) == "collected")
+    expect output_of("log sales").lines().map(line => Text(line.cut(' ').0))
+      == marks.sorted_by(words => words[3].pad_start(9)).map(words => words[6])
+  })
 }

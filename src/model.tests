@@ -1,6 +1,6 @@
 // Compares the whole tool with a plain list of messages, over generated sequences of commands.
-import server/scenarios { run_command, write_file }
-import ./scene { history_paths, output_of, stored, unread, with_mailroom }
+import server/scenarios { move_clock, run_command, write_file }
+import ./scene { history_paths, numbers_in, output_of, stored, unread, with_mailroom }
 
 type Label = a | b | c
 type Reader = ann | bo
@@ -13,15 +13,17 @@ table Body   | text: Str {
   quoted     | ">From \r\n\u{0}"
 }
 
-type Step = post(Verb, Label, Body) | read(Reader) | compact
+type Step = post(Verb, Label, Body) | read(Reader) | compact | wait(hours: u8)
 type Steps = List<Step> where it.size <= 30
 
 data Posted { number: Int, verb: Verb, label: Label, bytes: List<u8> }
+data Logged { day: Text, line: Text }
 
 type Model {
   mailbox: List<Posted> = [],
   history: List<Posted> = [],
   seen: Set<(Reader, Int)> = Set(),
+  log: List<Logged> = [],
 }
 
 fn Model.is_finished(self, posted: Posted) -> Bool {
@@ -30,15 +32,44 @@ fn Model.is_finished(self, posted: Posted) -> Bool {
   )
 }
 
+fn Model.is_waiting(self, label: Label) -> Bool {
+  @mailbox.any(posted => posted.label == label and not @is_finished(posted))
+}
+
 fn Model.post(edit self, verb: Verb, label: Label, body: Body) {
-  is_waiting = @mailbox.any(posted => posted.label == label and not @is_finished(posted))
+  is_waiting = @is_waiting(label)
   size_before = stored().size
-  outcome = run_command("{verb.name} sales {label.name}", body.text)
+  listed = output_of("list sales")
+  name = if verb == :collect and body != :empty { body.name } else { "" }
+  option = if name == "" { "" } else { "--by {name}" }
+  outcome = run_command("{verb.name} sales {label.name} {option}", body.text)
   expect outcome.exit_code == if verb == :deliver or is_waiting { 0 } else { 3 }
   if outcome.exit_code != 0 { return }
 
   number = @mailbox.size + @history.size + 1
   @mailbox.push(Posted { number, verb, label, bytes: stored()[size_before..] })
+  if verb != :collect { return }
+
+  start = listed.lines().first_where(line => line.starts_with(label.name)) else panic("not listed")
+  sent = stored()[size_before..].utf8_lossy().lines()[1].words().list()[4]
+  ending = if name == "" { "" } else { " by {name}" }
+  @log.push(Logged { day: sent[..10], line: "{start}, collected {sent[..19]}Z{ending}\n" })
+}
+
+fn Model.check_lookups(self) {
+  for label in Label.all {
+    messages = (@history + @mailbox).filter(posted => posted.label == label)
+    outcome = run_command("trace sales {label.name}")
+    expect outcome.exit_code == if messages.is_empty() { 3 } else { 0 }
+    expect numbers_in(outcome.stdout) == messages.map(posted => posted.number).sorted()
+    expect outcome.stdout.ends_with(" is waiting\n") == @is_waiting(label)
+  }
+
+  expect output_of("log sales") == @log.map(logged => logged.line).join("")
+  for day in Set.of(@log.map(logged => logged.day)) {
+    expect output_of("log sales --from {day} --to {day}")
+      == @log.filter(logged => logged.day == day).map(logged => logged.line).join("")
+  }
 }
 
 fn Model.read(edit self, reader: Reader) {
@@ -87,7 +118,12 @@ test "the files and the output agree with a plain list" (steps: Steps) with scen
       match step {
         :post(verb, label, body) => model.post(verb, label, body)
         :read(reader) => model.read(reader)
-        :compact => model.compact()
+        :compact => {
+          model.check_lookups()
+          model.compact()
+          model.check_lookups()
+        }
+        :wait(hours) => move_clock(1h * Int(hours))
       }
 
       expect without_records("sales.mbox") == model.mailbox.flat_map(posted => posted.bytes)
