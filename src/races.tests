@@ -270,3 +270,62 @@ test "whatever fails as two compactions and a delivery overlap, nothing is lost"
     expect history_subjects() == ["A has arrived", "A was collected"]
   })
 }
+
+// How far a compaction has got. Its pending file is whole by the time that the draft has its
+// record.
+type Stage = unstarted | drafted | copied | swapped | settled
+
+fn has_reached(stage: Stage) -> Bool {
+  draft = read_file(".sales.draft")
+  has_pending = history_paths().any(path => path.ends_with(".pending"))
+  match stage {
+    :unstarted => true
+    :drafted => draft is not none
+    :copied => draft is some(text) and text.contains("compacted")
+    :swapped => not stored().contains("was collected")
+    :settled => not stored().contains("was collected") and not has_pending
+  }
+}
+
+fn kill_compaction_at(stage: Stage) {
+  has_old_draft = has_reached(:drafted)
+  if has_reached(stage) and not has_old_draft { return }
+  compactor = start_command("--wait 0s compact sales")
+  if has_old_draft { stop_when(compactor, () => not has_reached(:drafted)) }
+  stop_when(compactor, () => has_reached(stage) or has_reached(:settled))
+  compactor.signal(:kill)
+}
+
+fn each_lookup() -> Str { each("--wait 0s trace sales A", "--wait 0s log sales") }
+
+test "a lookup at any point of a compaction is right, and doesn't wait" with scenarios {
+  lookup = each_lookup()
+  with_mailroom(() => {
+    fill_mailbox()
+    expected = run_command(lookup)
+    kill_compaction_at(each(:unstarted, :copied, :swapped))
+    _ = interrupt("compact sales", () => { expect run_command(lookup) == expected })
+  })
+}
+
+test "a compaction at any point of a lookup doesn't change its answer, or wait" with scenarios {
+  lookup = each_lookup()
+  with_mailroom(() => {
+    fill_mailbox()
+    expected = run_command(lookup)
+    kill_compaction_at(each(:unstarted, :copied, :swapped))
+    stage = each(Stage.copied, :swapped, :settled)
+    outcome = interrupt(lookup, () => kill_compaction_at(stage)) else return
+    expect outcome == expected
+  })
+}
+
+test "whatever stops a compaction, a lookup is right before the next one" with scenarios {
+  with_mailroom(() => {
+    fill_mailbox()
+    lookups = ["trace sales A", "log sales"]
+    expected = lookups.map(lookup => run_command(lookup))
+    _ = simulate(() => run_command("compact sales"))
+    expect lookups.map(lookup => run_command(lookup)) == expected
+  })
+}
