@@ -6,7 +6,7 @@ import io
 import ./copying { Plan }
 import ./entries { are_at_most, numbers_rise }
 import ./history { History, Staged }
-import ./mailbox { Mailbox, Snapshot }
+import ./mailbox { Mailbox, Snapshot, holds_no_file_lock }
 import ./message { Header }
 import ./tally { Tally }
 
@@ -228,10 +228,6 @@ fn Draft.lock_and_swap(edit self, box: Mailbox, source: io.File) {
   if not box.is_current(source) { fail source.error(:changed) }
   box.room.rename(history.draft_path(box), box.path(), durable: false)
   box.room.sync()
-}
-
-spec fn holds_no_file_lock() -> Bool {
-  after io.File.lock(file, _, _) returned _ { io.File.unlock(file) returned _ }
 }
 
 spec fn has_caught_up_to(at: Size, snapshot: Snapshot, end: Size) -> Bool {

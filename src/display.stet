@@ -35,6 +35,10 @@ fn waiting_line(parcel: Parcel, waiting: Waiting) -> Text {
 
 // `waited` is none if the mark is all that's left of the parcel's messages.
 pub fn log_line(parcel: Parcel, waited: Waiting?, collected: Moment, mark_body: [u8]) -> Text {
+  // Whatever the body is, this is one line, with no other ASCII control character.
+  claim result.ends_with("\n")
+  claim every at in 0..result.size - 1 { result[at] >= ' ' and result[at] != 127 }
+
   var line =
     waited.map(waiting => waiting_line(parcel, waiting)) else "{parcel} since unknown, 0 reminders"
   line.add(", collected {timestamp(collected)}")

@@ -74,6 +74,10 @@ pub fn Mailbox.settled_size(self, file: io.File) -> Size {
   size
 }
 
+pub spec fn holds_no_file_lock() -> Bool {
+  after io.File.lock(file, _, _) returned _ { io.File.unlock(file) returned _ }
+}
+
 // The highest number that a reader may have seen in the file's first `size` bytes. Unreadable text
 // at their end may once have been messages, so it counts too.
 pub fn Mailbox.last_number(self, file: io.File, size: Size) -> Size {

@@ -5,7 +5,7 @@
 import io
 import time
 import ./display
-import ./entries { Scan }
+import ./entries { Scan, header_at, is_boundary, message_at }
 import ./mailbox { Snapshot }
 import ./message { Header, Message, Parcel }
 import ./shelf { Shelf }
@@ -39,6 +39,7 @@ fn Query.matches(self, header: Header) -> Bool {
 pub fn show_matches(view: View, query: Query, add: fn([u8]) fails io.Error) -> Bool {
   for path in view.skipped { display.warn_of_skipped(path) }
 
+  // No number is below 0, so this shows nothing, and just finds each file's first match.
   var queue = Heap<Queued>()
   for path in view.paths {
     var probe = Pass { path }
@@ -70,12 +71,52 @@ fn Pass.show_up_to(
   query: Query,
   add: fn([u8]) fails io.Error,
 ) -> Size? {
+  // It shows only the file's matches, each once and in order.
+  claim before show(at, _, _, found, bytes, _) {
+    at >= old @at
+      and found.header.number <= highest
+      and (every show(earlier, _, _, _, _, _) returned _ { earlier < at })
+      and every contents: List<u8> {
+        if snapshot.holds(contents) and is_boundary(contents, old @at) {
+          message_at(contents, at) == found
+            and appears_at(contents, bytes, at)
+            and is_match(contents, at, query)
+        }
+      }
+  }
+
+  // It passes over none, and the next call starts just after those that it showed.
+  claim if succeeds {
+    every show(at, _, _, _, _, _) returned _ { at < @at }
+  }
+
+  claim if succeeds and result is none { @at == snapshot.size }
+  claim every contents: List<u8> {
+    if succeeds and snapshot.holds(contents) and is_boundary(contents, old @at) {
+      is_boundary(contents, @at) and has_shown_all(contents, old @at, @at, query)
+    }
+  }
+
   var scan = Scan(snapshot.file, @at, snapshot.size)
   while scan.next() is some(entry) {
+    invariant identical(scan.file, snapshot.file) and scan.end() == snapshot.size
+    invariant old @at <= @at
+      and @at == scan.at
+      and @unreadable_bytes <= @at
+      and @shelf.last_at < @at
+    invariant every show(at, _, _, _, _, _) returned _ { at < @at }
+    invariant every contents: List<u8> {
+      if snapshot.holds(contents) and is_boundary(contents, old @at) {
+        scan.follows(contents)
+          and is_boundary(contents, @at)
+          and has_shown_all(contents, old @at, @at, query)
+      }
+    }
+
     if entry.intact is some(found) {
       if query.matches(found.header) {
         if found.header.number > highest { return found.header.number }
-        show(query, @shelf, found, scan.bytes(), add)
+        show(entry.at, query, @shelf, found, scan.bytes(), add)
       }
 
       if query is :marks(_) {
@@ -92,7 +133,15 @@ fn Pass.show_up_to(
   none
 }
 
-fn show(query: Query, shelf: Shelf, found: Message, bytes: [u8], add: fn([u8]) fails io.Error) {
+// The offset is only for the claims above.
+fn show(
+  _at: Int,
+  query: Query,
+  shelf: Shelf,
+  found: Message,
+  bytes: [u8],
+  add: fn([u8]) fails io.Error,
+) {
   require bytes.size == found.size
 
   body = found.body(bytes)
@@ -101,4 +150,20 @@ fn show(query: Query, shelf: Shelf, found: Message, bytes: [u8], add: fn([u8]) f
   } else {
     add(display.full_text(found.header, body))
   }
+}
+
+spec fn is_match(contents: [u8], at: Int, query: Query) -> Bool {
+  header = header_at(contents, at) else return false
+  match query {
+    :about(parcel) => header.event == :notice(parcel)
+      or header.event == :reminder(parcel)
+      or header.event == :collected(parcel)
+    :marks(period) => header.event is :collected(_)
+      and (if period.from is some(first) { first <= time.date(header.sent) })
+      and if period.to is some(last) { time.date(header.sent) <= last }
+  }
+}
+
+spec fn has_shown_all(contents: [u8], start: Size, end: Size, query: Query) -> Bool {
+  every at in start..end { not is_match(contents, at, query) or show(at) returned _ }
 }

@@ -26,6 +26,19 @@ pub fn open(box: Mailbox) -> View {
 
 // Returns none if a compaction got in the way.
 fn try_open(box: Mailbox) -> View? {
+  // No swap came between opening the mailbox and its last look at the history.
+  claim before history.list_paths(_) {
+    Mailbox.snapshot returned _ and Mailbox.is_current never called
+  }
+
+  claim before open_committed(_, _) {
+    Mailbox.snapshot returned _ and Mailbox.is_current never called
+  }
+
+  claim if succeeds and result is some(view) {
+    Mailbox.is_current(box, view.mailbox.file) returned true
+  }
+
   snapshot = box.snapshot()
   listed = history.list_paths(box)
   pending = try open_committed(box, listed)
@@ -48,14 +61,7 @@ fn open_committed(box: Mailbox, listed: [Text]) -> Map<Text, Snapshot>? {
 
   for path in listed {
     if not history.is_batch(path) or not path.ends_with(pending_suffix) { continue }
-    pending = open_whole(box, path) catch e {
-      if e.reason is :missing or has_draft(box) { return none }
-      fail e
-    }
-
-    // A new run may have taken the name of one that was discarded. A file is only known to be
-    // committed once it has outlived a moment with no draft.
-    if has_draft(box) or not box.has_file(path, pending.file) { return none }
+    pending = try open_if_committed(box, path)
 
     // On some disks a file has both names as it's published.
     if not box.has_file(path.trim_suffix(pending_suffix), pending.file) {
@@ -64,6 +70,24 @@ fn open_committed(box: Mailbox, listed: [Text]) -> Map<Text, Snapshot>? {
   }
 
   committed
+}
+
+fn open_if_committed(box: Mailbox, path: Str) -> Snapshot? {
+  // A new run may take the name of one that was discarded. So a file is only known to be committed
+  // if it had the name both before and after a moment with no draft.
+  claim before open_whole(_, _) { has_draft never called }
+  claim before Mailbox.has_file(_, _, _) { has_draft(box) returned false }
+  claim if succeeds and result is some(pending) {
+    Mailbox.has_file(box, path, pending.file) returned true
+  }
+
+  opened = open_whole(box, path) catch e {
+    // A new run's file may not have its permissions yet.
+    if e.reason is :missing or has_draft(box) { return none }
+    fail e
+  }
+
+  if has_draft(box) or not box.has_file(path, opened.file) { none } else { opened }
 }
 
 fn has_draft(box: Mailbox) -> Bool { box.room.exists(history.draft_path(box)) }
