@@ -1,3 +1,4 @@
+import file_details
 import time
 import server/scenarios { CommandResult, main_host, remove_file, run_command, write_file }
 import ./message { Event, Header }
@@ -238,5 +239,24 @@ test "no name or body adds a line to the log" with scenarios {
     write_file("sales.mbox", encoded(1, sent, :notice("A"), forged))
     append_raw(encoded(2, sent, :collected("A"), body))
     expect output_of("log sales") == "A since {sent}, 0 reminders, collected {sent}{ending}\n"
+  })
+}
+
+test "a lookup needs only permission to read" with scenarios {
+  lookup = each_lookup()
+  with_mailroom(() => {
+    fill_room(:killed_after_swap)
+    expected = run_command(lookup)
+    paths: List<Path> = [
+      "sales.mbox", "history/sales/000001-through-5.mbox.pending", "history/sales", "history", ".",
+    ]
+    main_host().run_function(() => {
+      for path in paths {
+        file_details.chmod(path, 0o555) catch e { panic("{e}") }
+      }
+    })
+
+    expect run_command("deliver sales A").exit_code == 1
+    expect run_command(lookup) == expected
   })
 }
