@@ -99,7 +99,6 @@ fn Pass.show_up_to(
 
   var scan = Scan(snapshot.file, @at, snapshot.size)
   while scan.next() is some(entry) {
-    invariant identical(scan.file, snapshot.file) and scan.end() == snapshot.size
     invariant old @at <= @at
       and @at == scan.at
       and @unreadable_bytes <= @at
