@@ -20,8 +20,31 @@ The last one prints this, with a `caught up:` line too if messages arrived as it
     history: history/sales/000001-through-4.mbox
 
 `--room FOLDER` uses another folder, and `--wait 30s` limits each wait for a lock. The exit code is
-1 for a failure, 2 for a wrong command line, 3 if the parcel isn't waiting, and 75 if a wait ran out.
-It's 101 or 141 if output was lost, and then a message may have been stored all the same.
+1 for a failure, 2 for a wrong command line, 3 if the parcel isn't waiting (for `trace`, if there's no
+record of it), and 75 if a wait ran out. It's 101 or 141 if output was lost, and then a message may
+have been stored all the same.
+
+## What became of a parcel
+
+    mailroom collect sales P-18 --by 'front desk'   # records who took it
+    mailroom trace sales P-18                       # its messages, and whether it's waiting
+    mailroom log sales --from 2027-01-05 --to 2027-01-31
+
+`log` prints a line for each mark. Either date may be left out. They're days in UTC, both are
+included, and they go by the time of collection.
+
+    P-18 since 2027-01-04T09:00:00Z, 1 reminder, collected 2027-01-05T23:59:59Z by front desk
+
+Both lookups search the history and the mailbox, and print in order of number. They need only
+permission to read, are right during a compaction or after a killed one, and hold nobody up as they
+search or print. They have two limits:
+- **Archived files aren't searched.** They count again once they're back under their own names. A file
+  with any other name, such as a compressed copy, is skipped with a warning.
+- **After a mailbox is restored from a backup,** messages may show twice or out of order.
+
+On ten years of daily files (3,653 files, 5.1 million messages, 1 GB), `trace` took 1.1 s and `log`
+3.7 s, each in about 2 MB of memory. As with `list`, memory grows with the parcels that were waiting
+at one time: `log` took 39 MB for 200,000.
 
 ## Files
 
@@ -84,18 +107,31 @@ Proved:
   place, other than compactions' records, each once and in order. It saves the highest number as the
   new place, after the output is written and the mailbox is synced. The printed text is only tested,
   and so is refusing a place that's past the end.
+- **Names.** The name that `collect` puts in a mark's body reads back exactly, and a mark without one
+  reads back as none. Whatever its body is, a mark's line of the log has no ASCII control character
+  but the line break that ends it. The rest of that line's text, the indenting of bodies and refusing a
+  bad name are only tested.
+- **Lookups.** They change no file, and hold no lock once they've begun to search and print. Each pass
+  over part of a file picks exactly the intact messages with the label, or the marks in the period,
+  each once and in the file's order. The history is listed after the mailbox is opened, and before a
+  check that it hasn't been replaced. That these steps find each message exactly once beside a
+  compaction is only tested. So are the merging of the files by number, and a trace's last line.
 - **Numbers.** They go on rising when a message is appended after a whole line, and a compaction's
   record has a number as high as any before it. That they rise across a compaction, and that a damaged
   message's number isn't used again, are only tested.
 
 Tested:
-- The files' bytes, the reports and the readers' places, against a plain model on generated commands.
+- The files' bytes, the reports, the lookups and the readers' places, against a plain model on
+  generated commands.
 - Numbers and readers' places, on generated commands with torn and damaged messages in between.
-- Deliveries, marks and reads that overlap a compaction, with a pause at each file operation.
+- The order of a lookup's messages, once damaged ones have been repaired.
+- Deliveries, marks, reads and lookups that overlap a compaction, with a pause at each file operation.
 - A torn end, an edit or an archived history folder during a compaction.
 - A kill, a power cut or a failing disk at each step of a delivery or a compaction, in simulation.
 - The built program, with a waiter that holds the replaced file, a crowd of writers beside
   compactions that are killed, and a mailbox of over 100 MB.
+- The built lookups, on ten years of files with 64 descriptors, with output that nobody reads, and
+  beside compactions that are killed. Their memory was only measured by hand.
 - The group and the mode of each file and folder in a shared room. No test runs as a second user.
 
 Checked at run time: each message's checksum, that a compaction's two passes read bytes with the same
