@@ -1,13 +1,7 @@
 # Notes
 
 ## Open questions
-- Which characters are a name's "control characters" and "spaces"? We assume Unicode's (Cc and
-  White_Space). So a name may have a line separator or a direction mark. It's stored as given, and
-  `log` shows such a character as U+FFFD, as `read` does.
-- Does a notice that's repaired after its mark was retired count in that mark's line of the log? We
-  assume not. Nothing says whether `list` showed it then, and it now waits for a mark of its own.
-- Should a lookup go on if a history file is archived while it runs? We assume that it fails and
-  names the file, unless it has finished with it, since it may have shown only part of it.
+None.
 
 ## Rules that always hold
 1. A notice or a mark that was acknowledged is never lost, even if it came during a compaction.
@@ -20,6 +14,8 @@
    message, or show one twice.
 8. A lookup changes no file, and holds nobody up while it searches or prints.
 9. No name or body can pass for another message or another line of the log.
+10. A report says `emptied:` exactly when that run replaced the mailbox with a file of 0 bytes.
+11. A mailbox with a waiting parcel is never emptied.
 
 ## Other rules
 - A mailbox is an mbox file (mboxrd). No other program appends to it, and any other text that's
@@ -31,32 +27,47 @@
 - Only `deliver` creates a mailbox, and no command creates the room.
 - Message numbers rise within a department, and skip ahead after unreadable text, so that a damaged
   message's number isn't used again.
-- After a restore from a backup, numbers go on from the backup's last.
+- After a restore from a backup, numbers go on from the backup's last. If only an empty mailbox is
+  restored, they go on from the latest compaction's.
 - A reader isn't shown what was retired while they were behind, or a damaged message that's repaired
   after they've read past it.
 - A read that fails leaves the reader's place alone, so the next may repeat messages.
 - A reader whose place is damaged or past the mailbox's end is refused. Once new messages reach
   that place, the refusal ends and those are skipped. So after restoring a mailbox from a backup,
-  restore or remove its readers' places too.
-- A compaction leaves a record of its own in the mailbox, which readers and reports don't show.
-- A compaction with nothing to retire doesn't replace the file. Two compactions take turns.
+  restore or remove its readers' places too. An empty mailbox ends at the last number that was used.
+- A compaction that retires something, and leaves no notice, reminder, mark or unreadable text,
+  leaves a file of 0 bytes. What arrives before the swap counts as left.
+- Any other compaction that retires something leaves a record of its own in the mailbox, which
+  readers and reports don't show.
+- Numbers and readers' places outlast an emptied mailbox, even if all its history is archived. For
+  that, a compaction that keeps nothing saves its record beside the mailbox, and later ones renew it.
+  If that file is missing or damaged, numbers go on from the history's.
+- A compaction with nothing to retire doesn't replace the file, even if that holds only an earlier
+  record. Two compactions take turns.
 - A parcel that's collected during a compaction is retired by the next one.
 - Whoever repairs a mailbox by hand takes the locks. Otherwise a compaction undoes a repair to text
   that it has already copied.
 - A compaction puts nothing between two unreadable texts that it brings together. If they then make
   an intact message, it counts, though it was never acknowledged.
-- The new mailbox and the history file get the old mailbox's group and permissions.
+- The new mailbox, the history file and the saved record get the old mailbox's group and permissions.
 - If the mailbox is edited between a compaction's two passes, that run fails and changes nothing.
 - A compaction that stops after its swap may print no report, and the next doesn't print it either.
 - History files are numbered from the highest that's still in the folder.
-- A department's first delivery, and a delivery or a read at an unreadable end, may list its history
-  folder, and fail if that's there but can't be listed.
+- A delivery or a read may list the history folder if the mailbox has an unreadable end, or is empty
+  and has no saved record. It fails if that folder or the saved record is there but can't be read.
 - A warning about unreadable text doesn't change the exit code.
 - Symbolic links inside the room aren't followed.
 - A mark has a name only if its whole body is the line `Collected by NAME`, with a name that `--by`
   accepts. Spaces around a name are kept.
+- A name's "control characters" and "spaces" are Unicode's (Cc and White_Space). So a name may have a
+  line separator or a direction mark. It's stored as given, and `log` shows such a character as
+  U+FFFD, as `read` does.
 - A line of the log counts only the messages in its mark's own file, since `list` never saw those
   that had been retired before.
+- A notice that's repaired after its mark was retired doesn't count in that mark's line of the log.
+  It waits for a mark of its own.
+- If a history file is archived while a lookup runs, the lookup fails and names the file, unless it
+  has finished with it.
 - A lookup shows a repaired message in order of number, whichever file it's in.
 - A lookup searches only names that are spelled as a compaction spells them, so it warns of
   1-through-5.mbox. It skips the pending file of a run that hasn't swapped, with no warning.
