@@ -80,6 +80,7 @@ fn rewrite(box: Mailbox, folder: History, snapshot: Snapshot, plan: Plan) -> Rep
     History.stage,
     copying.sort_into,
     add_record,
+    save_record,
     io.File.sync,
     Mailbox.settled_size,
     Draft.catch_up,
@@ -122,6 +123,10 @@ fn rewrite(box: Mailbox, folder: History, snapshot: Snapshot, plan: Plan) -> Rep
   staged.pending.sync()
   staged.draft.sync()
 
+  // A saved record is always renewed, since an empty mailbox's numbers go on from it alone.
+  keeps_nothing = kept == (Tally {})
+  if keeps_nothing or box.room.exists(box.record_path()) { save_record(box, through, staged.path) }
+
   var draft = Draft { file: take staged.draft, snapshot_size: snapshot.size }
   draft.get_close(box, snapshot.file)
   draft.lock_and_swap(box, snapshot.file)
@@ -130,21 +135,33 @@ fn rewrite(box: Mailbox, folder: History, snapshot: Snapshot, plan: Plan) -> Rep
 }
 
 // The record repeats the snapshot's last number, so numbering goes on even if that was retired.
-fn add_record(draft: io.File, number: Size, history_path: Str) {
+fn add_record(target: io.File, number: Size, history_path: Str) {
   claim never uses files except [files.read, io.File.add]
   claim if succeeds {
     any message.encode(header, _) returned record {
       header.number == number
         and header.event is :compacted
         and any io.File.add(file, added) returned _ {
-          identical(file, draft) and added.ends_with(record)
+          identical(file, target) and added.ends_with(record)
         }
     }
   }
 
   header = Header { number, sent: Clock.now(), event: :compacted }
   record = message.encode(header, "Finished messages were moved to {history_path}\n")
-  draft.add(concat([entries.missing_line_break(draft, draft.size()), record]))
+  target.add(concat([entries.missing_line_break(target, target.size()), record]))
+}
+
+// Keeps the last number outside both the mailbox and the history folder, which may be archived.
+// Unlike `save`, this gives a new file the mailbox's group and permissions.
+fn save_record(box: Mailbox, number: Size, history_path: Str) {
+  unfinished = ".{box.department}.next"
+  box.room.remove(unfinished, durable: false)
+  file = box.room.create_new(unfinished, replacing: box.path())
+  add_record(file, number, history_path)
+  file.sync()
+  box.room.rename(unfinished, box.record_path(), durable: false)
+  box.room.sync()
 }
 
 fn Draft.get_close(edit self, box: Mailbox, source: io.File) {

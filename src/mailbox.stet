@@ -35,6 +35,9 @@ fn is_name(text: Str) -> Bool {
 
 pub fn Mailbox.path(self) -> Text { "{@department}.mbox" }
 
+// A copy of the latest compaction's record, for a mailbox that's left without one.
+pub fn Mailbox.record_path(self) -> Text { ".{@department}.last" }
+
 // Opens a folder of data about this mailbox, and makes it unless the department is a typo.
 pub fn Mailbox.open_side_folder(self, path: Str) -> io.Folder {
   if not @room.exists(@path()) { fail @room.error(@path(), :missing) }
@@ -91,10 +94,19 @@ pub fn Mailbox.last_number(self, file: io.File, size: Size) -> Size {
   last = entries.find_last(file, size)
   if last is some(found) and found.end == size { return found.header.number }
 
-  // It may also have been a compaction's record, which stood for all the numbers that were retired.
-  known = max(last?.header.number else 0, history.last_number(self))
+  latest = last?.header.number else @saved_number()
+  if size == 0 and latest is some(number) { return number }
+
+  // The text may also have been a compaction's record, which stood for all the retired numbers.
+  known = max(latest else 0, history.last_number(self))
   hidden = numbers_hidden_in(size - (last?.end else 0))
   Size.of(known + hidden) else fail file.error(:too_large)
+}
+
+// Returns none if the saved record is missing or damaged.
+fn Mailbox.saved_number(self) -> Size? {
+  saved = @room.read(@record_path()) catch io.Error { reason: :missing, .. } { return none }
+  message.decode(saved)?.header.number
 }
 
 // Each message in the text may have used two numbers: its own, and one that it skipped by rounding

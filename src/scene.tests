@@ -1,6 +1,8 @@
 // Helpers for tests that run the real main on a simulated machine.
 import extra/mbox
-import server/scenarios { CommandResult, main_host, read_file_bytes, run_command, write_file }
+import server/scenarios {
+  CommandResult, main_host, read_file_bytes, remove_file, run_command, write_file,
+}
 import ./main as mailroom
 
 pub fn with_mailroom(scene: fn()) { scenarios.run(mailroom.main, autostart: false, scene) }
@@ -41,6 +43,10 @@ pub fn numbers_in(printed: Str) -> List<Int> {
 pub fn history_paths() -> List<Text> {
   paths = main_host().edit_disk(disk => disk.files.keys())
   paths.filter(path => path.starts_with("history/sales/")).sorted()
+}
+
+pub fn archive_history() {
+  for path in history_paths() { remove_file(path) }
 }
 
 pub fn history_subjects() -> List<Text> { history_paths().flat_map(path => subjects(path)) }

@@ -33,6 +33,7 @@ check_setgid_room() {
   work_in "$room"
   work_in "$room"
   expect_found "$room" -mindepth 1 <<END
+$file .sales.last
 $folder .sales.lock
 $folder history
 $folder history/sales
