@@ -1,6 +1,8 @@
 // A mailbox that a compaction leaves with nothing in it.
-import server/scenarios { main_host, read_file, remove_file, write_file }
-import ./scene { append_raw, archive_history, output_of, run_all, stored, with_mailroom }
+import server/scenarios {
+  CommandResult, main_host, read_file, remove_file, run_command, write_file,
+}
+import ./scene { append_raw, archive_history, output_of, run_all, stored, unread, with_mailroom }
 
 // Uses two numbers, and leaves the mailbox empty.
 fn empty_mailbox() {
@@ -74,5 +76,34 @@ test "numbers go on from a restored backup's last, even once it's emptied" with 
     run_all(["compact sales"])
     write_file("sales.mbox", "")
     expect next_number() == 3
+  })
+}
+
+test "a reader of an empty mailbox is refused just if they'd miss the next notice" with scenarios {
+  place = each(0..=3)
+  with_mailroom(() => {
+    empty_mailbox()
+    if each(true, false) { archive_history() }
+    write_file("readers/sales/ann/place", "{place}\n")
+    outcome = run_command("read sales ann")
+    if place == 3 {
+      expect outcome.exit_code == 1 and outcome.stderr.contains("isn't a place in this mailbox")
+    } else {
+      expect outcome == CommandResult {}
+      run_all(["deliver sales B"])
+      expect unread("ann") == [3]
+    }
+  })
+}
+
+test "a reader keeps its place if an empty mailbox's first delivery is torn" with scenarios {
+  with_mailroom(() => {
+    empty_mailbox()
+    archive_history()
+    write_file("readers/sales/ann/place", "2\n")
+    append_raw("Fro")
+    expect unread("ann").is_empty()
+    run_all(["deliver sales B"])
+    expect unread("ann") == [4]
   })
 }

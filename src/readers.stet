@@ -64,15 +64,15 @@ pub fn print_unread(box: Mailbox, reader: Name) -> Size {
     snapshot.file.sync()
     box.room.sync()
     folder.save(place_file, "{progress.reached}\n")
-  } else if progress.unreadable_bytes > 0 {
-    // The next message has to come after the place, whatever that text once was.
+  } else if progress.unreadable_bytes > 0 or (snapshot.size == 0 and place > 0) {
+    // No message vouches for the place, and the next one has to come after it.
     if place > box.last_number(snapshot.file, snapshot.size) { fail lost_place(folder) }
   }
 
   progress.unreadable_bytes
 }
 
-// Returns none if the mailbox never got as far as `place`.
+// Returns none if the mailbox never got as far as `place`. An empty one can't tell.
 fn show_after(snapshot: Snapshot, place: Size, add: fn([u8]) fails io.Error) -> Progress? {
   // It shows only messages whose numbers are above the place, each once and in order.
   claim before show(at, found, bytes, _) {
@@ -172,7 +172,7 @@ fn offset_after(snapshot: Snapshot, place: Size) -> Size? {
     }
   }
 
-  if place == 0 { return 0 }
+  if place == 0 or snapshot.size == 0 { return 0 }
   seen = entries.find_last(snapshot.file, snapshot.size, highest: place)
   offset = seen?.end else 0
   if offset == snapshot.size and seen?.header.number != place { none } else { offset }
