@@ -16,6 +16,7 @@ pub data Report {
   retired: Tally = Tally {},
   caught_up: Tally = Tally {},
   history_path: Text? = none,
+  is_emptied: Bool = false,
 }
 
 // The new mailbox. It stands for the snapshot, and then for the arrivals as far as `copied_to`.
@@ -129,9 +130,9 @@ fn rewrite(box: Mailbox, folder: History, snapshot: Snapshot, plan: Plan) -> Rep
 
   var draft = Draft { file: take staged.draft, snapshot_size: snapshot.size }
   draft.get_close(box, snapshot.file)
-  draft.lock_and_swap(box, snapshot.file)
+  is_emptied = draft.lock_and_swap(box, snapshot.file, keeps_nothing)
   snapshot.file.unlock()
-  Report { kept, retired, caught_up: draft.caught_up, history_path: staged.path }
+  Report { kept, retired, caught_up: draft.caught_up, history_path: staged.path, is_emptied }
 }
 
 // The record repeats the snapshot's last number, so numbering goes on even if that was retired.
@@ -199,12 +200,13 @@ fn Draft.catch_up(edit self, source: io.File, size: Size) {
 }
 
 // A shared lock is enough to keep writers out. Those who wait for it hold the old file open, and
-// move to the new one in `Mailbox.take_turn`.
-fn Draft.lock_and_swap(edit self, box: Mailbox, source: io.File) {
+// move to the new one in `Mailbox.take_turn`. Returns whether the new mailbox is empty.
+fn Draft.lock_and_swap(edit self, box: Mailbox, source: io.File, keeps_nothing: Bool) -> Bool {
   claim never uses files except [
     files.read,
     io.File.lock,
     Draft.catch_up,
+    io.File.resize,
     io.File.sync,
     io.Folder.rename,
     io.Folder.sync,
@@ -240,11 +242,16 @@ fn Draft.lock_and_swap(edit self, box: Mailbox, source: io.File) {
   source.lock(box.wait, shared: true)
   @catch_up(source, source.size())
 
+  // Only now is it known that nothing has arrived, so that the draft has just its record.
+  is_emptied = keeps_nothing and @caught_up == (Tally {})
+  if is_emptied { @file.resize(0) }
+
   // A durable rename would make both syncs, but it skips a file that it can't open again.
   @file.sync()
   if not box.is_current(source) { fail source.error(:changed) }
   box.room.rename(history.draft_path(box), box.path(), durable: false)
   box.room.sync()
+  is_emptied
 }
 
 spec fn has_caught_up_to(at: Size, snapshot: Snapshot, end: Size) -> Bool {

@@ -1,10 +1,16 @@
-import server/scenarios { check_all_or_nothing, run_command, write_file }
+import server/scenarios { check_all_or_nothing, read_file, run_command, write_file }
 import ./scene { append_raw, output_of, run_all, stored, subjects, unread, with_mailroom }
 
 fn fill_mailbox() {
   run_all([
     "deliver sales A", "deliver sales B", "remind sales A", "remind sales B", "collect sales A",
   ])
+}
+
+fn damage_records() {
+  for path in ["sales.mbox", ".sales.last"] {
+    if read_file(path) is some(text) { write_file(path, text.replace("compacted", "damaged")) }
+  }
 }
 
 test "a collected parcel moves to the history, and the run says so" with scenarios {
@@ -51,6 +57,7 @@ test "numbers don't go back if a compaction's record is damaged" with scenarios 
   with_mailroom(() => {
     fill_mailbox()
     run_all(["collect sales B", "read sales ann", "compact sales"])
+    damage_records()
     write_file("sales.mbox", each("", "damaged"))
     run_all(["deliver sales C"])
     expect output_of("read sales ann").contains("Parcel C")
@@ -62,7 +69,7 @@ test "numbers don't go back if the record of an interrupted compaction is damage
     fill_mailbox()
     run_all(["collect sales B", "read sales ann"])
     _ = simulate(() => run_command("compact sales"))
-    write_file("sales.mbox", stored().replace("was compacted", "was damaged"))
+    damage_records()
     run_all(["deliver sales C"])
     expect output_of("read sales ann").contains("Parcel C")
   })

@@ -46,11 +46,12 @@ pub fn log_line(parcel: Parcel, waited: Waiting?, collected: Moment, mark_body: 
   printf.replace_control_chars(line) + "\n"
 }
 
-pub fn report_lines(report: Report) -> List<Text> {
+pub fn report_lines(report: Report, mailbox_path: Str) -> List<Text> {
   var lines: List<Text> = ["kept: {counts(report.kept)}"]
   if report.caught_up != (Tally {}) { lines.push("caught up: {counts(report.caught_up)}") }
   lines.push("retired: {counts(report.retired)}")
   if report.history_path is some(path) { lines.push("history: {path}") }
+  if report.is_emptied { lines.push("emptied: {mailbox_path}") }
   lines
 }
 

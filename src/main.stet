@@ -89,7 +89,7 @@ fn list(box: Mailbox) {
 
 fn compact(box: Mailbox, options: CompactOptions) {
   report = compaction.compact(box, options.retire_unreadable)
-  for line in display.report_lines(report) { Console.print(line) }
+  for line in display.report_lines(report, box.path()) { Console.print(line) }
   display.warn_of_unreadable(box.path(), report.kept.unreadable_bytes)
 }
 

@@ -85,6 +85,10 @@ fn Model.compact(edit self) {
   report = output_of("compact sales")
   expect figures_in(report.lines()[0]) == figures_of(@mailbox)
   expect figures_in(report.lines()[1]) == figures_of(retired)
+
+  is_emptied = @mailbox.is_empty() and not retired.is_empty()
+  expect report.ends_with("\nemptied: sales.mbox\n") == is_emptied
+  expect stored().is_empty() == @mailbox.is_empty()
 }
 
 fn figures_in(line: Str) -> List<Int> {
@@ -111,10 +115,12 @@ fn without_records(path: Str) -> List<u8> {
 test "the files and the output agree with a plain list" (steps: Steps) with scenarios {
   opening: List<Step> = [:post(:deliver, :a, :separator), :post(:deliver, :b, :quoted)]
   closing: List<Step> = [:post(:collect, :a, :empty), :compact, :read(:ann)]
+  emptying: List<Step> = Label.all.map(label => Step.post(:collect, label, :empty))
+    + [:compact, :read(:ann), :post(:deliver, :a, :empty), :read(:ann), :read(:bo)]
   with_mailroom(() => {
     write_file("sales.mbox", "")
     var model = Model {}
-    for step in opening + steps + closing {
+    for step in opening + steps + closing + emptying {
       match step {
         :post(verb, label, body) => model.post(verb, label, body)
         :read(reader) => model.read(reader)
