@@ -98,7 +98,8 @@ test "unreadable text moves to the history on request" with scenarios {
 test "whatever fails, a compaction is finished or undone" with scenarios {
   with_mailroom(() => {
     fill_mailbox()
-    check_all_or_nothing("compact sales", reads: ["list sales"])
+    if each(true, false) { run_all(["collect sales B"]) }  // Then it empties the mailbox.
+    check_all_or_nothing("compact sales", reads: ["list sales", "log sales"])
   })
 }
 

@@ -244,3 +244,11 @@ test "a reader keeps its place if an empty mailbox's first delivery is torn" wit
     expect unread("ann") == [4]
   })
 }
+
+test "a delivery that fails doesn't turn an empty mailbox into a missing one" with scenarios {
+  with_mailroom(() => {
+    empty_mailbox()
+    _ = simulate(() => run_command("deliver sales B"))
+    expect run_command("list sales").exit_code == 0 and next_number() >= 3
+  })
+}

@@ -55,7 +55,7 @@ def waiter_moves_to_the_new_file():
         waiter = start("--wait", "60s", "deliver", "legal", "B")
         try:
             freeze_with_open(waiter, old)
-            run("compact", "legal")
+            assert run("compact", "legal").endswith("\nemptied: legal.mbox\n")
             assert os.fstat(old.fileno()).st_nlink == 0 and has_open(waiter, old)
             fcntl.flock(old, fcntl.LOCK_UN)
         finally:
@@ -126,6 +126,12 @@ def long_mailbox_is_compacted():
     assert "retired: 250,000 notices" in run("compact", "stores")
     assert path.read_bytes().startswith(crate)
     assert Path("history/stores/000001-through-3.mbox").read_bytes() == finished
+
+    run("collect", "stores", "crate")
+    path.write_bytes(finished + path.read_bytes())
+    assert run("compact", "stores").endswith("\nemptied: stores.mbox\n")
+    assert path.stat().st_size == 0
+    assert run("deliver", "stores", "next") == "#5 Parcel next has arrived\n"
 
 
 waiter_moves_to_the_new_file()

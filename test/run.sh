@@ -32,7 +32,12 @@ expect 0 '    From Acme Ltd' read sales ann
 # The new files have the old one's mode.
 chmod 640 room/sales.mbox
 expect 0 'retired: 1 notice, 1 reminder, 1 mark' compact sales
-test "$(stat -c %a room/sales.mbox room/history/sales/* | uniq)" = 640
+test "$(stat -c %a room/sales.mbox room/.sales.last room/history/sales/* | uniq)" = 640
+
+# An emptied mailbox isn't picked out as having mail, and isn't missing.
+test -z "$(find room -maxdepth 1 -name '*.mbox' -size +0)"
+printed=$("$PROGRAM" --room room list sales 2>&1)
+test -z "$printed"
 
 # flock(1) takes the same lock.
 (

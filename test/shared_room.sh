@@ -62,3 +62,12 @@ expect_found plain -type f <<END
 660 $group readers/sales/ann/place
 660 $group sales.mbox
 END
+
+# So can those of an emptied mailbox and its saved record.
+"$PROGRAM" --room plain collect sales B > /dev/null
+"$PROGRAM" --room plain compact sales > /dev/null
+test ! -s plain/sales.mbox
+expect_found plain -maxdepth 1 -type f <<END
+660 $group .sales.last
+660 $group sales.mbox
+END
