@@ -3,11 +3,12 @@
 // It sorts a snapshot into a draft and a history file with no lock on the mailbox. Whatever is
 // appended meanwhile is copied to the draft as it is, the last of it under the lock.
 import io
-import ./copying { Plan }
-import ./entries { are_at_most, numbers_rise }
+import ./copying { Plan, has_only_records, has_nothing_to_keep }
+import ./entries { are_at_most, header_at, numbers_rise }
 import ./history { History, Staged }
 import ./mailbox { Mailbox, Snapshot, holds_no_file_lock }
 import ./message { Header }
+import ./pieces { reads_as }
 import ./tally { Tally }
 
 // `caught_up` arrived during the run, and is in the mailbox along with `kept`.
@@ -47,6 +48,24 @@ pub fn compact(box: Mailbox, retires_unreadable: Bool) -> Report {
   // It makes both long passes with no lock on the mailbox.
   claim before Snapshot.survey(_) { holds_no_file_lock() }
   claim before copying.sort_into(_, _, _) { holds_no_file_lock() }
+
+  // The report says that the mailbox was emptied just if the draft that replaced it was cleared.
+  claim if succeeds {
+    if result.is_emptied {
+      clear returned _ and Draft.lock_and_swap returned true
+    } else {
+      clear never called
+    }
+  }
+
+  // Nobody's parcel is waiting in a mailbox that's emptied: each notice and reminder has a mark.
+  claim before clear(_) {
+    any Mailbox.snapshot(_) returned snapshot {
+      every contents: List<u8> {
+        if snapshot.holds(contents) { is_all_collected(contents) }
+      }
+    }
+  }
 
   // It takes its snapshot as the only compactor, once the last one's work is settled.
   claim before Mailbox.snapshot(_) { history.open(box) returned _ }
@@ -117,6 +136,20 @@ fn rewrite(box: Mailbox, folder: History, snapshot: Snapshot, plan: Plan) -> Rep
     }
   }
 
+  // It clears the draft only if nothing has to stay, and nothing has arrived.
+  claim before clear(_) {
+    every contents: List<u8> {
+      if snapshot.holds(contents) and plan.survey.shelf.was_told_of(contents, snapshot.size) {
+        has_nothing_to_keep(contents, snapshot.size, plan.retires_unreadable)
+      }
+    }
+  }
+
+  claim before clear(_) { has_found_no_arrival(snapshot.file) }
+
+  // By then, a record with that number is on the disk beside the mailbox.
+  claim before clear(_) { save_record(box) returned _ }
+
   through = box.last_number(snapshot.file, snapshot.size)
   staged = folder.stage(box, through)
   (kept, retired) = copying.sort_into(staged, snapshot, plan)
@@ -156,7 +189,34 @@ fn add_record(target: io.File, number: Size, history_path: Str) {
 // Keeps the last number outside both the mailbox and the history folder, which may be archived.
 // Unlike `save`, this gives a new file the mailbox's group and permissions.
 fn save_record(box: Mailbox, number: Size, history_path: Str) {
-  unfinished = ".{box.department}.next"
+  claim never uses files except [
+    io.Folder.remove,
+    io.Folder.create_new,
+    add_record,
+    io.File.sync,
+    io.Folder.rename,
+    io.Folder.sync,
+  ]
+
+  // It touches just its own two names, and replaces the last record only with a whole one.
+  claim before io.Folder.remove(_, name, _) { name == unfinished_record_path(box) }
+  claim before io.Folder.rename(_, name, new_name, _, _) {
+    name == unfinished_record_path(box)
+      and new_name == box.record_path()
+      and any io.Folder.create_new(_, created, _, _, _) returned file {
+        created == name
+          and add_record(file, number) returned _
+          and after add_record(_, _, _) returned _ { io.File.sync(file) returned _ }
+      }
+  }
+
+  claim if succeeds {
+    io.Folder.rename returned _ and after io.Folder.rename(_, _, _, _, _) returned _ {
+      io.Folder.sync(box.room, "") returned _
+    }
+  }
+
+  unfinished = unfinished_record_path(box)
   box.room.remove(unfinished, durable: false)
   file = box.room.create_new(unfinished, replacing: box.path())
   add_record(file, number, history_path)
@@ -164,6 +224,8 @@ fn save_record(box: Mailbox, number: Size, history_path: Str) {
   box.room.rename(unfinished, box.record_path(), durable: false)
   box.room.sync()
 }
+
+fn unfinished_record_path(box: Mailbox) -> Text { ".{box.department}.next" }
 
 fn Draft.get_close(edit self, box: Mailbox, source: io.File) {
   require @copied_to is none
@@ -179,6 +241,8 @@ fn Draft.get_close(edit self, box: Mailbox, source: io.File) {
     } else {
       copying.append_to never called
     }
+
+    invariant if @caught_up == (Tally {}) { has_found_no_arrival(source) }
 
     size = box.settled_size(source)
     if size - (@copied_to else @snapshot_size) <= close_behind_bytes { return }
@@ -206,7 +270,7 @@ fn Draft.lock_and_swap(edit self, box: Mailbox, source: io.File, keeps_nothing: 
     files.read,
     io.File.lock,
     Draft.catch_up,
-    io.File.resize,
+    clear,
     io.File.sync,
     io.Folder.rename,
     io.Folder.sync,
@@ -222,6 +286,16 @@ fn Draft.lock_and_swap(edit self, box: Mailbox, source: io.File, keeps_nothing: 
     (any io.File.size(file) returned size {
       identical(file, source) and Draft.catch_up(_, source, size) returned _
     }) and after Draft.catch_up(_, _, _) returned _ { io.File.sync(old @file) returned _ }
+  }
+
+  // If the draft is cleared, that comes after the last arrivals, and is on the disk by the swap.
+  claim before clear(file) {
+    identical(file, old @file) and Draft.catch_up returned _ and io.Folder.rename never called
+  }
+
+  claim before Draft.catch_up(_, _, _) { clear never called }
+  claim before io.Folder.rename(_, _, _, _, _) {
+    after clear(file) returned _ { io.File.sync(file) returned _ }
   }
 
   // It replaces no other file than the one that it locked.
@@ -244,7 +318,7 @@ fn Draft.lock_and_swap(edit self, box: Mailbox, source: io.File, keeps_nothing: 
 
   // Only now is it known that nothing has arrived, so that the draft has just its record.
   is_emptied = keeps_nothing and @caught_up == (Tally {})
-  if is_emptied { @file.resize(0) }
+  if is_emptied { clear(@file) }
 
   // A durable rename would make both syncs, but it skips a file that it can't open again.
   @file.sync()
@@ -252,6 +326,34 @@ fn Draft.lock_and_swap(edit self, box: Mailbox, source: io.File, keeps_nothing: 
   box.room.rename(history.draft_path(box), box.path(), durable: false)
   box.room.sync()
   is_emptied
+}
+
+fn clear(draft: io.File) {
+  claim never uses files except [io.File.resize]
+  claim if succeeds {
+    io.File.resize(draft, 0) returned _ and io.File.resize.calls.size == 1
+  }
+
+  draft.resize(0)
+}
+
+spec fn is_all_collected(contents: [u8]) -> Bool {
+  every at in 0..contents.size {
+    if header_at(contents, at) is some(header)
+        and header.event is :notice(parcel) | :reminder(parcel) {
+      any later in at + 1..contents.size { header_at(contents, later)?.event == :collected(parcel) }
+    }
+  }
+}
+
+spec fn has_found_no_arrival(source: io.File) -> Bool {
+  every copying.append_to(_, _, start, end, _) returned _ {
+    every contents: List<u8> {
+      if contents.size == end and reads_as(source, contents) {
+        has_only_records(contents, start, end)
+      }
+    }
+  }
 }
 
 spec fn has_caught_up_to(at: Size, snapshot: Snapshot, end: Size) -> Bool {

@@ -25,6 +25,20 @@ spec fn must_stay(contents: [u8], at: Int, retires_unreadable: Bool) -> Bool {
   }
 }
 
+// No message that starts before `end` has to stay.
+pub spec fn has_nothing_to_keep(contents: [u8], end: Int, retires_unreadable: Bool) -> Bool {
+  every at in 0..end {
+    header_at(contents, at) is none or not must_stay(contents, at, retires_unreadable)
+  }
+}
+
+// No notice, reminder or mark starts between these offsets.
+pub spec fn has_only_records(contents: [u8], start: Int, end: Int) -> Bool {
+  every at in start..end {
+    if header_at(contents, at) is some(header) { header.event is :compacted }
+  }
+}
+
 // The last entry that was copied ended at this offset, or none has been, and it's the start.
 spec fn has_copied_to(at: Int, start: Int) -> Bool {
   (copy_entry never called and at == start)
@@ -38,6 +52,8 @@ fn Plan.keeps(self, entry: Entry) -> Bool {
       result == must_stay(contents, entry.at, @retires_unreadable)
     }
   }
+
+  claim if result { entry.intact?.header.event != :compacted }
 
   header = entry.header() else return not @retires_unreadable
   @survey.shelf.needs(entry.at, header.event)
@@ -91,6 +107,16 @@ fn sort_entries(
     }
   }
 
+  // If it counts nothing as kept, no message had to stay.
+  claim every contents: List<u8> {
+    if succeeds
+        and result.0 == (Tally {})
+        and snapshot.holds(contents)
+        and plan.survey.shelf.was_told_of(contents, snapshot.size) {
+      has_nothing_to_keep(contents, snapshot.size, plan.retires_unreadable)
+    }
+  }
+
   var kept = Tally {}, retired = Tally {}, checksum: u32 = 0
   var scan = Scan(snapshot.file, 0, snapshot.size)
   while scan.next() is some(entry) {
@@ -100,9 +126,18 @@ fn sort_entries(
       if snapshot.holds(contents) { scan.follows(contents) and is_boundary(contents, scan.at) }
     }
 
+    invariant every contents: List<u8> {
+      if kept == (Tally {})
+          and snapshot.holds(contents)
+          and plan.survey.shelf.was_told_of(contents, snapshot.size) {
+        has_nothing_to_keep(contents, scan.at, plan.retires_unreadable)
+      }
+    }
+
     checksum = crc.crc32c(checksum, scan.bytes())
     if plan.keeps(entry) {
       copy_entry(entry, scan.bytes(), edit draft, edit kept)
+      prove kept != (Tally {})
     } else {
       copy_entry(entry, scan.bytes(), edit pending, edit retired)
     }
@@ -144,11 +179,28 @@ fn copy_entries(source: io.File, start: Size, end: Size, edit writer: Writer, ed
 
   claim if succeeds { has_copied_to(end, start) }
 
+  // No message goes uncounted.
+  claim if succeeds and tally == (Tally {}) {
+    old tally == (Tally {}) and every contents: List<u8> {
+      if contents.size == end and reads_as(source, contents) {
+        has_only_records(contents, start, end)
+      }
+    }
+  }
+
   var scan = Scan(source, start, end)
   while scan.next() is some(entry) {
     invariant identical(scan.file, source) and has_copied_to(scan.at, start)
     invariant every contents: List<u8> {
       if contents.size == end and reads_as(source, contents) { scan.follows(contents) }
+    }
+
+    invariant if tally == (Tally {}) {
+      old tally == (Tally {}) and every contents: List<u8> {
+        if contents.size == end and reads_as(source, contents) {
+          has_only_records(contents, start, scan.at)
+        }
+      }
     }
 
     copy_entry(entry, scan.bytes(), edit writer, edit tally)
