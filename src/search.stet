@@ -103,6 +103,8 @@ fn Pass.show_up_to(
       and @at == scan.at
       and @unreadable_bytes <= @at
       and @shelf.last_at < @at
+
+    // What it has shown is behind it, so nothing is shown twice.
     invariant every show(at, _, _, _, _, _) returned _ { at < @at }
     invariant every contents: List<u8> {
       if snapshot.holds(contents) and is_boundary(contents, old @at) {
