@@ -19,6 +19,11 @@ The last one prints this, with a `caught up:` line too if messages arrived as it
     retired: 1 notice, 0 reminders, 1 mark (413 bytes)
     history: history/sales/000001-through-4.mbox
 
+If it retires something and nothing is left, the mailbox becomes a file of 0 bytes, and the report
+ends with `emptied: sales.mbox`. So `find . -maxdepth 1 -name '*.mbox' -size +0` shows who has
+something to look at. A mailbox that holds only an earlier "This mailbox was compacted" has nothing
+to retire, so it stays as it is until its next parcel is retired.
+
 `--room FOLDER` uses another folder, and `--wait 30s` limits each wait for a lock. The exit code is
 1 for a failure, 2 for a wrong command line, 3 if the parcel isn't waiting (for `trace`, if there's no
 record of it), and 75 if a wait ran out. It's 101 or 141 if output was lost, and then a message may
@@ -53,8 +58,10 @@ at one time: `log` took 39 MB for 200,000.
 | sales.mbox | The mailbox. Each message has a checksum, so open it read-only in a mail program. |
 | history/sales/ | An mbox file for each compaction. You may archive or delete old ones. Keep the newest, since its name gives the last number if the mailbox is damaged. |
 | readers/sales/ann/place | The number of the last message that ann was shown. |
+| .sales.last | The latest compaction's record, once one has kept nothing. It gives an empty mailbox's last number, even if all the history is archived, so back it up and move it with the mailbox. |
 | .sales.lock/ | An empty folder, which a compaction locks. It stays, and never goes stale. |
 | .sales.draft, history/sales/*.pending | A compaction's work. After a crash, leave them for the next one to settle. |
+| .sales.next | A new .sales.last as it's written. If a crash leaves it, it's ignored and later replaced. |
 
 If several users share a room, give it a setgid group, and have them all use umask 002 or 007.
 
@@ -100,13 +107,18 @@ Proved:
 - **The swap.** It comes after the history file is synced, under the lock of the file that was copied,
   once all that has arrived since the snapshot is in the draft and synced. It leaves out only a line
   break that ends the snapshot's half line.
+- **Emptying.** The draft is cut to 0 bytes only if every notice and reminder in the snapshot has a
+  later mark, no notice, reminder or mark has arrived since, and the run's record is synced beside the
+  mailbox. The cut is synced before the swap, and a run that succeeds counts as emptied just if it
+  made that cut. That it does so whenever nothing is left, that unreadable text prevents it, and the
+  report's printed line are only tested.
 - **Settling.** An interrupted run's pending files are discarded only if its draft is still there, and
   the draft goes last. Otherwise they're all published, after the swap is synced. Nothing else is
   removed. That these steps keep each message exactly once through a crash is only tested.
 - **Readers.** If the mailbox's numbers rise, a read picks exactly the messages above the reader's
   place, other than compactions' records, each once and in order. It saves the highest number as the
   new place, after the output is written and the mailbox is synced. The printed text is only tested,
-  and so is refusing a place that's past the end.
+  and so is which places are refused as past the end, or accepted in an empty mailbox.
 - **Names.** The name that `collect` puts in a mark's body reads back exactly, and a mark without one
   reads back as none. Whatever its body is, a mark's line of the log has no ASCII control character
   but the line break that ends it. The rest of that line's text, the indenting of bodies and refusing a
@@ -117,8 +129,8 @@ Proved:
   check that it hasn't been replaced. That these steps find each message exactly once beside a
   compaction is only tested. So are the merging of the files by number, and a trace's last line.
 - **Numbers.** They go on rising when a message is appended after a whole line, and a compaction's
-  record has a number as high as any before it. That they rise across a compaction, and that a damaged
-  message's number isn't used again, are only tested.
+  record has a number as high as any before it. That they rise across a compaction, even one that
+  empties the mailbox, and that a damaged message's number isn't used again, are only tested.
 
 Tested:
 - The files' bytes, the reports, the lookups and the readers' places, against a plain model on
@@ -126,6 +138,8 @@ Tested:
 - Numbers and readers' places, on generated commands with torn and damaged messages in between.
 - The order of a lookup's messages, once damaged ones have been repaired.
 - Deliveries, marks, reads and lookups that overlap a compaction, with a pause at each file operation.
+- An emptying that's overlapped or stopped at each step, and its numbers and readers' places once the
+  history is archived.
 - A torn end, an edit or an archived history folder during a compaction.
 - A kill, a power cut or a failing disk at each step of a delivery or a compaction, in simulation.
 - The built program, with a waiter that holds the replaced file, a crowd of writers beside
