@@ -85,52 +85,62 @@ to the history. To repair it by hand, keep compactions and deliveries out, and s
 
 ## What's proved, and what's tested
 
-The proofs about a mailbox's bytes assume that nothing writes over them during a command. Those about
-writing stop at the calls that are made: what they're given, and in what order.
+Here, a message is an intact one. A damaged notice is just unreadable text, even if its parcel is still
+waiting. A compaction's *snapshot* is the mailbox as the run found it, its *draft* is the new mailbox,
+and its *record* is the message "This mailbox was compacted".
+
+All the proofs have these limits:
+- They assume that nothing writes over a mailbox's bytes during a command.
+- Those about writing cover which calls are made, with what, and in what order. They don't cover
+  another program moving or removing a file meanwhile.
+- That a command acts on the department, label, reader and options that you typed is only tested. So
+  is what it prints, including `list` and a report's counts, except as Names says below.
 
 Proved:
 - **Messages.** Whatever its label and body are, a stored message has exactly one separator. If it's
   dated in the years 0 to 9999, it reads back exactly, and once it's appended after a whole line, it's
   found as one more message and the earlier ones are found as before. Appending after half a line is
   only tested.
-- **Scans.** A scan's entries are the file's bytes, each once and in order. From the start of a line,
+- **Scans.** A scan of a file covers each byte once and in order. If it begins at the start of a line,
   it passes over no message and makes none up.
 - **Deliveries.** The message that's acknowledged was appended and synced, and a notice's or a
   reminder's body is exactly what was given. If the mailbox's numbers rise, its number is above them
-  all. That it has the department and the label from the command line is only tested. So are a
-  waiter's move to the new file, and refusing a parcel that isn't waiting.
-- **Copying.** A compaction writes each entry whole, once and in order, to one of its two files. The
-  draft gets exactly the notices and reminders with no later mark for their parcel in the snapshot,
-  and unreadable text unless that's to be retired. It holds no lock on the mailbox as it does so,
-  and it stops at a size that it read between two writers' turns. That a long arrival is copied
-  before the lock is taken is only tested.
-- **The swap.** It comes after the history file is synced, under the lock of the file that was copied,
-  once all that has arrived since the snapshot is in the draft and synced. It leaves out only a line
-  break that ends the snapshot's half line.
+  all. That it's the right kind of message is only tested, and so is refusing a parcel that isn't
+  waiting.
+- **Copying.** A compaction writes each message or unreadable text whole, once and in order, to the
+  draft or the history file. The draft gets exactly the notices and reminders with no later mark for
+  their parcel in the snapshot, and unreadable text unless that's to be retired. The mailbox isn't
+  locked as it's copied, and the snapshot never ends in a delivery that's still being written. That a
+  long arrival is also copied without the lock is only tested.
+- **The swap.** The draft replaces the mailbox under the old file's lock, after the history file is
+  synced. By then, all that has arrived since the snapshot has been copied to the draft and synced,
+  except a line break that ends the snapshot's half line. That a waiting writer then moves to the new
+  file is only tested. Nothing checks that the history file is still there.
 - **Emptying.** The draft is cut to 0 bytes only if every notice and reminder in the snapshot has a
   later mark, no notice, reminder or mark has arrived since, and the run's record is synced beside the
   mailbox. The cut is synced before the swap, and a run that succeeds counts as emptied just if it
-  made that cut. That it does so whenever nothing is left, that unreadable text prevents it, and the
-  report's printed line are only tested.
-- **Settling.** An interrupted run's pending files are discarded only if its draft is still there, and
-  the draft goes last. Otherwise they're all published, after the swap is synced. Nothing else is
-  removed. That these steps keep each message exactly once through a crash is only tested.
+  made that cut. That it does so whenever nothing is left, and that unreadable text prevents it unless
+  it's retired, are only tested.
+- **After a crash.** If a draft was left, the next compaction removes the `.pending` files, then the
+  draft, and nothing else. If not, it syncs the swap and gives them all their final names. That means
+  every name in the department's history folder that ends in `.pending`, whoever made the file. That
+  these steps keep each message exactly once is only tested.
 - **Readers.** If the mailbox's numbers rise, a read picks exactly the messages above the reader's
   place, other than compactions' records, each once and in order. It saves the highest number as the
-  new place, after the output is written and the mailbox is synced. The printed text is only tested,
-  and so is which places are refused as past the end, or accepted in an empty mailbox.
+  new place, after the output is written and the mailbox is synced. Which places are refused as past
+  the end, or accepted in an empty mailbox, is only tested.
 - **Names.** The name that `collect` puts in a mark's body reads back exactly, and a mark without one
   reads back as none. Whatever its body is, a mark's line of the log has no ASCII control character
-  but the line break that ends it. The rest of that line's text, the indenting of bodies and refusing a
-  bad name are only tested.
-- **Lookups.** They change no file, and hold no lock once they've begun to search and print. Each pass
-  over part of a file picks exactly the intact messages with the label, or the marks in the period,
-  each once and in the file's order. The history is listed after the mailbox is opened, and before a
-  check that it hasn't been replaced. That these steps find each message exactly once beside a
-  compaction is only tested. So are the merging of the files by number, and a trace's last line.
-- **Numbers.** They go on rising when a message is appended after a whole line, and a compaction's
-  record has a number as high as any before it. That they rise across a compaction, even one that
-  empties the mailbox, and that a damaged message's number isn't used again, are only tested.
+  but the line break that ends it. Refusing a bad name is only tested.
+- **Lookups.** They change no file, and hold no lock once they've begun to search and print. In each
+  stretch of a file that they search, they pick exactly the messages with the label, or the marks in
+  the period, each once and in the file's order. They open the mailbox, list the history, and then
+  check that the mailbox hasn't been replaced. That they search all the right files, merge them by
+  number, and find each message exactly once beside a compaction is only tested.
+- **Numbers.** If a mailbox's numbers rise, they still do once a message is appended after a whole
+  line, and a compaction's record has a number as high as any in its snapshot. That they rise across a
+  compaction, even one that empties the mailbox, and that a damaged message's number isn't used again,
+  are only tested.
 
 Tested:
 - The files' bytes, the reports, the lookups and the readers' places, against a plain model on
@@ -140,7 +150,8 @@ Tested:
 - Deliveries, marks, reads and lookups that overlap a compaction, with a pause at each file operation.
 - An emptying that's overlapped or stopped at each step, and its numbers and readers' places once the
   history is archived.
-- A torn end, an edit or an archived history folder during a compaction.
+- A torn end, an edit or a renamed history folder during a compaction. Clearing that folder during
+  one can lose what's being retired (see REVIEWS.md).
 - A kill, a power cut or a failing disk at each step of a delivery or a compaction, in simulation.
 - The built program, with a waiter that holds the replaced file, a crowd of writers beside
   compactions that are killed, and a mailbox of over 100 MB.
