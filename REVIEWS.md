@@ -69,3 +69,88 @@ README.md or NOTES.md names or warns against most of these. I saw each in the bu
   `log` with a million marks in both the history and a restored mailbox, at 17 s.
 
 Nothing ran as a second user, or through a real power cut.
+
+## 2027-01-08, at 3015b57
+
+This looked where the review above didn't, and found three more bugs. The code hasn't changed, so bugs
+1 and 2 are still open, and the numbers go on from them.
+
+### Bugs
+
+**3. README.md's way of repairing a mailbox can lose acknowledged notices.** This is its command, with
+one save, as 20 deliveries wait. `vi` was Debian's Vim 9.0. Keep every core busy, and use a room outside
+the system's temporary folder, since Vim saves differently there.
+
+    seq 3000000 | mailroom deliver sales BIG
+    mkdir -p .sales.lock
+    for i in $(seq 20); do (sleep 0.5; echo x | mailroom deliver sales N-$i) & done > receipts
+    flock .sales.lock flock sales.mbox vi -c 'sleep 1' -c wq sales.mbox
+    wait; wc -l receipts; grep -ac 'notice N-' sales.mbox
+
+- Right: 20 receipts and 20 notices. README.md says that this keeps deliveries out, and NOTES.md's rule 1
+  says that an acknowledged notice is never lost.
+- Seen: in 8 of 20 runs, between 2 and 10 receipts were printed and none of those notices was stored.
+  `list` gave no warning. With everything on one idle core, 4 of 20 runs lost notices. So did 2 of 8
+  there with 10,000 short notices in place of BIG, and those deliveries exited with 0, with numbers
+  already in use. The rate varies, so repeat it: a second batch on busy cores lost a notice in 1 run of 10.
+- On four idle cores nothing was lost, but at least 14 of the 20 deliveries failed each time, instead of
+  waiting. Such a delivery exits with 1 and says "it has changed since it was read".
+
+**4. A compaction can shut a mailbox's group out, and still succeed.** Say that the mailroom's account
+owns sales.mbox, and the file has the department's group, which that account isn't in. I ran as no second
+user, so here `strace` gives the refusal that Linux would give that account.
+
+    echo x | mailroom deliver sales A; mailroom collect sales A
+    chgrp 1234 sales.mbox; chmod 660 sales.mbox
+    strace -o /dev/null -e inject=fchown:error=EPERM mailroom compact sales
+    stat -c '%a %g %n' sales.mbox .sales.last history/sales/*
+
+- Right: the mailbox still has group 1234 and mode 660, even if the run has to fail. TICKET.md says "It
+  keeps its group and permissions", and NOTES.md makes no exception either.
+- Seen: it exits with 0, and all three files have the compactor's group and mode 600. The only sign is "A
+  saved file has fewer permissions or fewer attributes than it had before. (said once)", which names
+  no file.
+
+**5. On some disks, one killed compaction makes every later one fail.** It takes a file system that
+lacks `RENAME_NOREPLACE`, which the lookups do allow for. I had none, so `strace` stands in for it.
+
+    echo x | mailroom deliver sales A; mailroom collect sales A
+    strace -o /dev/null -e inject=renameat2:error=EINVAL -e inject=unlinkat:signal=KILL:when=2 \
+      mailroom compact sales
+    mailroom compact sales
+
+- Right: the second run finishes the first one's work. README.md says of its files, "After a crash, leave
+  them for the next one to settle".
+- Seen: each later run exits with 1, saying of 000001-through-2.mbox that "it already exists", so nothing
+  more is retired. No message is lost, and `log` stays right. Unlike bug 2, only mailroom touched the room.
+
+### Gaps for the owner to decide
+
+I saw each in the built program.
+
+- **One damaged byte can hide an undamaged notice.** Deliver A, collect A, deliver B, and change the
+  mark's last byte to NUL. `list` warns, and shows A but not B. `--retire-unreadable` then takes B's whole
+  notice out of the mailbox, and `trace sales B` says "no record".
+- **Numbers can repeat though .sales.last has the right one.** With a parcel waiting, the history all
+  archived and the mailbox's record damaged, the next notice got number 8, while .sales.last said 43.
+  README.md does say to keep the newest history file.
+- **A copy of a room that leaves out the dot files, as `cp -a room/*` does, can double messages.** After a
+  compaction that was killed before its swap, `log` in the copy printed the mark twice, with no warning.
+- **`read` moves the place once its output fits in the pipe.** With three new notices and a `head -1`
+  that started late, ann saw one and was never shown the others.
+
+### Tried, and right
+
+- 4,465 runs of the built program, with EIO, EINTR, a lasting ENOSPC, SIGKILL or SIGTERM at each system
+  call in turn, other than those for starting, exiting, memory and signals. They covered three kinds of
+  compaction and every other command but `remind`. No message was lost or doubled, no write that exited
+  with 1 was stored, and the next `trace`, `read` and `compact` worked.
+- 64 writers at full speed (28,646 notices) held up no `collect`, `compact` or `log` for more than 0.4 s.
+  A `--wait` that runs out at the swap exits with 75, and leaves no draft or pending file.
+- Non-blocking input and output, a folder as input, a deleted working folder, a room's name that isn't
+  UTF-8, a time zone on another date, bad `--wait` values, and labels and names that look like options.
+- A folder, a pipe, a dangling link and names with control characters in the history folder.
+- A body of 2.2 GB (9 s and 6.3 GB of memory to deliver), 50 MB each of `>`, tabs and `From ` lines, and
+  500 MB of NULs at a mailbox's end.
+
+Still, nothing has run as a second user, or through a real power cut.
