@@ -1,5 +1,6 @@
 #!/usr/bin/env python3
 """Runs README.md's own commands, as they're printed there, beside the built program, $PROGRAM."""
+import itertools
 import os
 import re
 import subprocess
@@ -65,5 +66,51 @@ def deliveries_outlast_a_save_like_vims():
     assert waiting() == ["A", *parcels]
 
 
+# The ways that an editor may put the file `text` in place of "$1". Each pauses halfway.
+SAVES = {
+    "in place": ': > "$1"; sleep 0.2; cat text > "$1"',
+    "by a rename": 'cp text new; mv new "$1"; sleep 0.2',
+    "with a backup": 'mv "$1" "$1~"; sleep 0.2; cat text > "$1"; rm "$1~"',
+    "after a removal": 'rm "$1"; sleep 0.2; cat text > "$1"',
+}
+
+
+def other_group():
+    """One that our files wouldn't get anyway, if this user has one."""
+    others = [os.getgid() + 1] if os.getuid() == 0 else set(os.getgroups()) - {os.getgid()}
+    return min(others, default=os.getgid())
+
+
+def everyone_waits_for_a_repair(saves, exit_code):
+    enter_new_room(f"{saves}, exit {exit_code}")
+    for parcel in "ABCD":
+        run("deliver", "sales", parcel)
+    run("collect", "sales", "D")
+    mailbox = Path("sales.mbox")
+    mailbox.write_text(mailbox.read_text().replace("Parcel A", "Parcel ?"))
+    os.chown(mailbox, -1, other_group())
+    mailbox.chmod(0o660)
+
+    steps = ["umask 077", 'sed "s/Parcel ?/Parcel A/" "$1" > text', *map(SAVES.get, saves)]
+    repair = start_repair("\n".join([*steps, "echo saved", "read -r line", f"exit {exit_code}"]))
+    parcels = [f"N-{index}" for index in range(5)]
+    waiters = [start("deliver", "sales", parcel) for parcel in parcels]
+    waiters += [start("collect", "sales", "B"), start("compact", "sales")]
+    time.sleep(0.2)
+    print(file=repair.stdin, flush=True)
+    assert repair.stdout.readline() == "saved\n"
+    assert all(waiter.poll() is None for waiter in waiters), f"saved {saves}: not all waited"
+
+    repair.communicate("\n")
+    assert repair.returncode == exit_code
+    assert all(waiter.wait() == 0 for waiter in waiters)
+    assert waiting() == (["A"] if saves and exit_code == 0 else []) + ["C", *parcels]
+    assert (mailbox.stat().st_gid, mailbox.stat().st_mode & 0o7777) == (other_group(), 0o660)
+
+
 TOP = Path.cwd()
+for count in range(3):
+    for saves in itertools.product(SAVES, repeat=count):
+        everyone_waits_for_a_repair(saves, exit_code=0)
+everyone_waits_for_a_repair(["in place"], exit_code=1)
 deliveries_outlast_a_save_like_vims()
