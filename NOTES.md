@@ -16,6 +16,7 @@ None.
 9. No name or body can pass for another message or another line of the log.
 10. A report says `emptied:` exactly when that run replaced the mailbox with a file of 0 bytes.
 11. A mailbox with a waiting parcel is never emptied.
+12. An acknowledged message is never lost by repairing as README.md says.
 
 ## Other rules
 - A mailbox is an mbox file (mboxrd). No other program appends to it, and any other text that's
@@ -45,8 +46,7 @@ None.
 - A compaction with nothing to retire doesn't replace the file, even if that holds only an earlier
   record. Two compactions take turns.
 - A parcel that's collected during a compaction is retired by the next one.
-- Whoever repairs a mailbox by hand takes the locks. Otherwise a compaction undoes a repair to text
-  that it has already copied.
+- A compaction undoes a repair that was made without the locks, to text that it has already copied.
 - A compaction puts nothing between two unreadable texts that it brings together. If they then make
   an intact message, it counts, though it was never acknowledged.
 - The new mailbox, the history file and the saved record get the old mailbox's group and permissions.

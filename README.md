@@ -61,7 +61,7 @@ at one time: `log` took 39 MB for 200,000.
 | .sales.last | The latest compaction's record, once one has kept nothing. It gives an empty mailbox's last number, even if all the history is archived, so back it up and move it with the mailbox. |
 | .sales.lock/ | An empty folder, which a compaction locks. It stays, and never goes stale. |
 | .sales.draft, history/sales/*.pending | A compaction's work. After a crash, leave them for the next one to settle. |
-| .sales.next | A new .sales.last as it's written. If a crash leaves it, it's ignored and later replaced. |
+| .sales.next, .sales.edit | A new .sales.last as it's written, and a mailbox's copy as it's repaired. If one is left behind, it's ignored and later replaced. |
 
 If several users share a room, give it a setgid group, and have them all use umask 002 or 007.
 
@@ -78,10 +78,26 @@ deliveries made meanwhile typically took 1 ms, and the slowest in three runs too
 
 Text that isn't an intact message, such as half a delivery after a power cut, gets a warning and
 stays in the mailbox. Once you've looked at it, `mailroom compact sales --retire-unreadable` moves it
-to the history. To repair it by hand, keep compactions and deliveries out, and save only once:
+to the history.
+
+## Repairing a mailbox
+
+Never open the mailbox itself in an editor. Run this in the room, and edit the copy that it opens:
 
     mkdir -p .sales.lock
-    flock .sales.lock flock sales.mbox vi sales.mbox
+    flock .sales.lock flock sales.mbox sh -ec '
+      cp -p --remove-destination sales.mbox .sales.edit
+      ${EDITOR:-vi} .sales.edit
+      cp --attributes-only --preserve=mode,ownership sales.mbox .sales.edit
+      chgrp --reference=sales.mbox .sales.edit
+      sync .sales.edit
+      mv .sales.edit sales.mbox
+      sync .'
+
+Save as often as you like. Other commands wait until the editor exits, and then use the repaired
+mailbox, which has the old one's group and permissions. You have to be root or in that group, and
+unless you're root, the file becomes yours. If a step fails before the `mv`, or the editor does (`:cq`
+in Vim), the mailbox stays as it was. Keep the messages in their order.
 
 ## What's proved, and what's tested
 
@@ -157,6 +173,7 @@ Tested:
   compactions that are killed, and a mailbox of over 100 MB.
 - The built lookups, on ten years of files with 64 descriptors, with output that nobody reads, and
   beside compactions that are killed. Their memory was only measured by hand.
+- The commands above for repairing a mailbox, with editors that save in four ways, as others wait.
 - The group and the mode of each file and folder in a shared room. No test runs as a second user.
 
 Checked at run time: each message's checksum, that a compaction's two passes read bytes with the same
