@@ -8,8 +8,8 @@ import server/scenarios {
   set_disk_fault, start_command, wait_for, write_file,
 }
 import ./scene {
-  append_raw, archive_history, history_paths, history_subjects, numbers_in, output_of, run_all,
-  stored, subjects, unread, with_mailroom,
+  append_raw, archive_history, by_hand, history_paths, history_subjects, numbers_in, output_of,
+  run_all, stored, subjects, unread, with_mailroom,
 }
 
 const max_operations = 130
@@ -43,8 +43,26 @@ fn between_passes(command: Str, meanwhile: fn()) -> CommandResult {
   meanwhile()
   expect stored(".sales.draft").is_empty()
   compactor.signal(:cont)
-  exit_code = compactor.wait_for_exit(1m) else panic("it didn't end")
-  CommandResult { exit_code, stdout: compactor.stdout(), stderr: compactor.stderr() }
+  outcome_of(compactor)
+}
+
+// Holds the mailbox's lock, so that a compaction that has made both its passes waits to swap.
+fn before_swap(meanwhile: fn() fails io.Error) -> CommandResult {
+  compactor = start_command("compact sales")
+  stop_when(compactor, () => read_file(".sales.draft") is not none)
+  by_hand(() => {
+    _lock = io.lock("sales.mbox")
+    compactor.signal(:cont)
+    _ = tasks.sleep(1s)
+    meanwhile()
+  })
+
+  outcome_of(compactor)
+}
+
+fn outcome_of(process: HostProcess) -> CommandResult {
+  exit_code = process.wait_for_exit(1m) else panic("it didn't end")
+  CommandResult { exit_code, stdout: process.stdout(), stderr: process.stderr() }
 }
 
 fn fill_mailbox() {
@@ -228,6 +246,21 @@ test "archiving the history folder doesn't let two compactions mix their drafts"
     }) else return
 
     expect stored().contains("Parcel B has arrived")
+  })
+}
+
+test "a compaction whose history is cleared as it waits to swap fails" with scenarios {
+  pending = "history/sales/000001-through-3.mbox.pending"
+  with_mailroom(() => {
+    fill_mailbox()
+    before = stored()
+    outcome = before_swap(() => io.Folder.open_to_edit(".").remove_tree(each(pending, "history")))
+    expect outcome
+      == CommandResult { exit_code: 1, stderr: "mailroom: \"{pending}\": no such file or folder\n" }
+    expect stored() == before and read_file(".sales.draft") is none
+
+    run_all(["compact sales"])
+    expect history_subjects() == ["A has arrived", "A was collected"]
   })
 }
 

@@ -1,4 +1,5 @@
 // Helpers for tests that run the real main on a simulated machine.
+import io
 import extra/mbox
 import server/scenarios {
   CommandResult, main_host, read_file_bytes, remove_file, run_command, write_file,
@@ -20,6 +21,11 @@ pub fn run_all(commands: [Str]) {
 
 pub fn stored(path: Str = "sales.mbox") -> List<u8> {
   read_file_bytes(path) else panic("the file is missing")
+}
+
+// Does what someone at a shell on the mailroom's machine might.
+pub fn by_hand<T: Owned>(work: fn() -> T fails io.Error) -> T {
+  main_host().run_function(() => work() catch e { panic("{e}") })
 }
 
 pub fn append_raw(text: [u8]) { write_file("sales.mbox", stored() + text) }
