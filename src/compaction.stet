@@ -120,6 +120,14 @@ fn rewrite(box: Mailbox, folder: History, snapshot: Snapshot, plan: Plan) -> Rep
 
   claim before io.File.sync(_) { copying.sort_into returned _ }
 
+  // What's retired leaves the mailbox only if its file was still there once the run had the lock.
+  claim before io.Folder.rename(_, _, new_name, _, _) {
+    new_name == box.record_path()
+      or any History.stage(_, _, _) returned files {
+        after io.File.lock(_, _, _) returned _ { folder.was_seen_to_have(files.pending) }
+      }
+  }
+
   // The arrivals follow what was kept, and each round of them starts where the last one ended.
   claim before copying.sort_into(_, _, _) { copying.append_to never called }
   claim before copying.append_to(draft, source, start, end, _) {

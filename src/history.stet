@@ -162,6 +162,14 @@ pub fn History.settle(self, box: Mailbox) {
   }
 }
 
+pub spec fn History.was_seen_to_have(self, file: io.File) -> Bool {
+  any io.Folder.stat(folder, _) returned some(named) {
+    identical(folder, @folder) and any io.File.stat(asked) returned opened {
+      identical(asked, file) and named.is_same_file(opened)
+    }
+  }
+}
+
 spec fn is_draft(box: Mailbox, folder: io.Folder, name: Str) -> Bool {
   identical(folder, box.room) and name == draft_path(box)
 }

@@ -16,11 +16,16 @@ const max_operations = 130
 
 // Returns the command's outcome, or none if it ended before the pause.
 fn interrupt(command: Str, meanwhile: concurrent fn()) -> CommandResult? {
+  interrupt_with(command, meanwhile)?.0
+}
+
+// Also returns what `meanwhile` did.
+fn interrupt_with<T: Owned>(command: Str, meanwhile: concurrent fn() -> T) -> (CommandResult, T)? {
   operation = each(1..=max_operations)
   (outcome, pause) =
     sim.pause_at_file_operation(operation, 2s, () => run_command(command), _ => meanwhile())
   if operation == max_operations { expect pause is none }  // So no operation was left out.
-  if pause is none { none } else { outcome }
+  (outcome, try pause)
 }
 
 // Lets a process run slowly, and stops it as soon as the condition holds.
@@ -261,6 +266,51 @@ test "a compaction whose history is cleared as it waits to swap fails" with scen
 
     run_all(["compact sales"])
     expect history_subjects() == ["A has arrived", "A was collected"]
+  })
+}
+
+// Once a run has the lock for its swap, it's too late for it to notice.
+fn is_too_late() -> Bool {
+  _lock = io.lock("sales.mbox", 0s) catch io.Error { reason: :busy, .. } { return true }
+  not stored().contains("A was collected")
+}
+
+type Clearing = remove_file | replace_file | remove_folder | remake_folder | rename_folder
+
+fn Clearing.apply(self, path: Str) {
+  room = io.Folder.open_to_edit(".")
+  match self {
+    :remove_file => room.remove(path)
+    :replace_file => room.save(path, room.read(path))
+    :remove_folder | :remake_folder => room.remove_tree("history/sales")
+    :rename_folder => room.rename("history/sales", "archive")
+  }
+
+  if self == :remake_folder { room.make_folders("history/sales") }
+}
+
+test "whatever becomes of its history file before the swap, a run loses nothing" with scenarios {
+  clearing = each(Clearing.all)
+  with_mailroom(() => {
+    if each(true, false) { fill_mailbox() } else { finish_all() }
+    before = stored()
+    (outcome, cleared) = interrupt_with("compact sales", () => by_hand(() => {
+      path = try history_paths().first()
+      if is_too_late() { return none }
+      clearing.apply(path)
+      some(path)
+    })) else return
+
+    path = cleared else return
+    retired: List<Text> = ["A has arrived", "A was collected"]
+    if clearing == :rename_folder {
+      expect outcome.exit_code == 0
+      expect subjects(path.replace("history/sales", "archive").trim_suffix(".pending")) == retired
+    } else {
+      expect outcome.exit_code == 1 and outcome.stderr.contains(path) and stored() == before
+      run_all(["compact sales"])
+      expect history_subjects() == retired
+    }
   })
 }
 
