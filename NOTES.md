@@ -51,6 +51,10 @@ None.
   an intact message, it counts, though it was never acknowledged.
 - The new mailbox, the history file and the saved record get the old mailbox's group and permissions.
 - If the mailbox is edited between a compaction's two passes, that run fails and changes nothing.
+- A compaction whose history file is removed, replaced or moved out of its folder before the run has
+  the lock for its swap exits with 1, names that file, and leaves the mailbox as it was. If the
+  folder is gone too, its draft stays for the next run to remove. If the folder is only renamed, the
+  file is published there.
 - A compaction that stops after its swap may print no report, and the next doesn't print it either.
 - History files are numbered from the highest that's still in the folder.
 - A delivery or a read may list the history folder if the mailbox has an unreadable end, or is empty

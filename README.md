@@ -130,8 +130,8 @@ Proved:
   long arrival is also copied without the lock is only tested.
 - **The swap.** The draft replaces the mailbox under the old file's lock, after the history file is
   synced. By then, all that has arrived since the snapshot has been copied to the draft and synced,
-  except a line break that ends the snapshot's half line. That a waiting writer then moves to the new
-  file is only tested. Nothing checks that the history file is still there.
+  except a line break that ends the snapshot's half line. The history file was seen to be still in its
+  folder once the run had that lock. That a waiting writer then moves to the new file is only tested.
 - **Emptying.** The draft is cut to 0 bytes only if every notice and reminder in the snapshot has a
   later mark, no notice, reminder or mark has arrived since, and the run's record is synced beside the
   mailbox. The cut is synced before the swap, and a run that succeeds counts as emptied just if it
@@ -166,8 +166,8 @@ Tested:
 - Deliveries, marks, reads and lookups that overlap a compaction, with a pause at each file operation.
 - An emptying that's overlapped or stopped at each step, and its numbers and readers' places once the
   history is archived.
-- A torn end, an edit or a renamed history folder during a compaction. Clearing that folder during
-  one can lose what's being retired (see REVIEWS.md).
+- A torn end or an edit during a compaction, and its history file or folder being removed, replaced or
+  renamed at each step before the swap.
 - A kill, a power cut or a failing disk at each step of a delivery or a compaction, in simulation.
 - The built program, with a waiter that holds the replaced file, a crowd of writers beside
   compactions that are killed, and a mailbox of over 100 MB.

@@ -22,7 +22,7 @@ pub data Report {
 
 // The new mailbox. It stands for the snapshot, and then for the arrivals as far as `copied_to`.
 type Draft {
-  file: io.File,
+  file: read io.File,
   snapshot_size: Size,
   copied_to: Size? = none,
   caught_up: Tally = Tally {},
@@ -169,9 +169,9 @@ fn rewrite(box: Mailbox, folder: History, snapshot: Snapshot, plan: Plan) -> Rep
   keeps_nothing = kept == (Tally {})
   if keeps_nothing or box.room.exists(box.record_path()) { save_record(box, through, staged.path) }
 
-  var draft = Draft { file: take staged.draft, snapshot_size: snapshot.size }
+  var draft = Draft { file: staged.draft, snapshot_size: snapshot.size }
   draft.get_close(box, snapshot.file)
-  is_emptied = draft.lock_and_swap(box, snapshot.file, keeps_nothing)
+  is_emptied = draft.lock_and_swap(box, snapshot.file, folder, staged, keeps_nothing)
   snapshot.file.unlock()
   Report { kept, retired, caught_up: draft.caught_up, history_path: staged.path, is_emptied }
 }
@@ -273,7 +273,14 @@ fn Draft.catch_up(edit self, source: io.File, size: Size) {
 
 // A shared lock is enough to keep writers out. Those who wait for it hold the old file open, and
 // move to the new one in `Mailbox.take_turn`. Returns whether the new mailbox is empty.
-fn Draft.lock_and_swap(edit self, box: Mailbox, source: io.File, keeps_nothing: Bool) -> Bool {
+fn Draft.lock_and_swap(
+  edit self,
+  box: Mailbox,
+  source: io.File,
+  folder: History,
+  staged: Staged,
+  keeps_nothing: Bool,
+) -> Bool {
   claim never uses files except [
     files.read,
     io.File.lock,
@@ -307,9 +314,9 @@ fn Draft.lock_and_swap(edit self, box: Mailbox, source: io.File, keeps_nothing: 
   }
 
   // It replaces no other file than the one that it locked.
-  claim before io.Folder.rename(folder, name, new_name, _, into) {
+  claim before io.Folder.rename(parent, name, new_name, _, into) {
     Mailbox.is_current(box, source) returned true
-      and identical(folder, box.room)
+      and identical(parent, box.room)
       and name == history.draft_path(box)
       and new_name == box.path()
       and into is none
@@ -331,6 +338,7 @@ fn Draft.lock_and_swap(edit self, box: Mailbox, source: io.File, keeps_nothing: 
   // A durable rename would make both syncs, but it skips a file that it can't open again.
   @file.sync()
   if not box.is_current(source) { fail source.error(:changed) }
+  if not folder.has_pending(staged) { fail staged.pending.error(:missing) }
   box.room.rename(history.draft_path(box), box.path(), durable: false)
   box.room.sync()
   is_emptied

@@ -25,6 +25,8 @@ pub fn draft_path(box: Mailbox) -> Text { ".{box.department}.draft" }
 
 fn draft_lock_path(box: Mailbox) -> Text { ".{box.department}.lock" }
 
+fn last_name(path: Str) -> Str { path.cut_last('/').1 else path }
+
 fn Batch.file_name(self) -> Text { "{@run.zero_pad(6)}-through-{@through}.mbox" }
 
 fn parse_batch(name: Str) -> Batch? {
@@ -36,7 +38,7 @@ fn batches(names: [Text]) -> List<Batch> { names.filter_map(name => parse_batch(
 
 // Whether a compaction could have given the file its name, pending or published.
 pub fn is_batch(path: Str) -> Bool {
-  name = (path.cut_last('/').1 else path).trim_suffix(pending_suffix)
+  name = last_name(path).trim_suffix(pending_suffix)
   parse_batch(name) is some(batch) and batch.run > 0 and batch.file_name() == name
 }
 
@@ -110,6 +112,12 @@ pub fn History.stage(self, box: Mailbox, through: Size) -> Staged {
   pending = @folder.create_new(name + pending_suffix, replacing: box.path(), replacing_in: box.room)
   @folder.sync()
   Staged { draft, pending, path: "{folder_path(box)}/{name}" }
+}
+
+// This asks the open folder, which can still be published in if it has been renamed.
+pub fn History.has_pending(self, staged: Staged) -> Bool {
+  name = "{last_name(staged.path)}{pending_suffix}"
+  @folder.stat(name) is some(named) and named.is_same_file(staged.pending.stat())
 }
 
 // Publishes the pending file if the draft has replaced the mailbox, and otherwise discards both.

@@ -262,10 +262,11 @@ test "a compaction whose history is cleared as it waits to swap fails" with scen
     outcome = before_swap(() => io.Folder.open_to_edit(".").remove_tree(each(pending, "history")))
     expect outcome
       == CommandResult { exit_code: 1, stderr: "mailroom: \"{pending}\": no such file or folder\n" }
-    expect stored() == before and read_file(".sales.draft") is none
+    expect stored() == before
 
     run_all(["compact sales"])
     expect history_subjects() == ["A has arrived", "A was collected"]
+    expect read_file(".sales.draft") is none
   })
 }
 
