@@ -16,7 +16,7 @@ None.
 9. No name or body can pass for another message or another line of the log.
 10. A report says `emptied:` exactly when that run replaced the mailbox with a file of 0 bytes.
 11. A mailbox with a waiting parcel is never emptied.
-12. An acknowledged message is never lost by repairing as README.md says.
+12. An acknowledged message is never lost by repairing or archiving as README.md says.
 
 ## Other rules
 - A mailbox is an mbox file (mboxrd). No other program appends to it, and any other text that's

@@ -56,7 +56,7 @@ at one time: `log` took 39 MB for 200,000.
 | Path | What it holds |
 |-|-|
 | sales.mbox | The mailbox. Each message has a checksum, so open it read-only in a mail program. |
-| history/sales/ | An mbox file for each compaction. You may archive or delete old ones. Keep the newest, since its name gives the last number if the mailbox is damaged. |
+| history/sales/ | An mbox file for each compaction. You may archive or delete old ones, as shown below. Keep the newest, since its name gives the last number if the mailbox is damaged. |
 | readers/sales/ann/place | The number of the last message that ann was shown. |
 | .sales.last | The latest compaction's record, once one has kept nothing. It gives an empty mailbox's last number, even if all the history is archived, so back it up and move it with the mailbox. |
 | .sales.lock/ | An empty folder, which a compaction locks. It stays, and never goes stale. |
@@ -98,6 +98,24 @@ Save as often as you like. Other commands wait until the editor exits, and then 
 mailbox, which has the old one's group and permissions. You have to be root or in that group, and
 unless you're root, the file becomes yours. If a step fails before the `mv`, or the editor does (`:cq`
 in Vim), the mailbox stays as it was. Keep the messages in their order.
+
+## Archiving the history
+
+This moves all but the newest history file to a new folder, which you may put anywhere:
+
+    mkdir -p .sales.lock
+    flock .sales.lock sh -ec '
+      archive=$(mktemp -d ../sales-archive-XXXXXX)
+      old=$(ls history/sales | grep -Ex "[0-9]+-through-[0-9]+[.]mbox" | head -n -1)
+      for name in $old; do cp -p "history/sales/$name" "$archive"; done
+      sync -f "$archive"
+      for name in $old; do rm "history/sales/$name"; done
+      echo "$archive"'
+
+It takes turns with compactions, and deliveries go on. **Never remove a compaction's `.pending` file,**
+as `rm history/sales/*` would. If that happens before the run has the lock for its swap, it fails and
+leaves the mailbox as it was. From then on, or if the run was killed after its swap, the file is the
+only copy of what was retired, and nothing warns that it's gone.
 
 ## What's proved, and what's tested
 
@@ -174,6 +192,7 @@ Tested:
 - The built lookups, on ten years of files with 64 descriptors, with output that nobody reads, and
   beside compactions that are killed. Their memory was only measured by hand.
 - The commands above for repairing a mailbox, with editors that save in four ways, as others wait.
+  Those for archiving, beside a compaction that's held up and ones that are killed.
 - The group and the mode of each file and folder in a shared room. No test runs as a second user.
 
 Checked at run time: each message's checksum, that a compaction's two passes read bytes with the same

@@ -1,7 +1,9 @@
 #!/usr/bin/env python3
 """Runs README.md's own commands, as they're printed there, beside the built program, $PROGRAM."""
+import fcntl
 import itertools
 import os
+import random
 import re
 import subprocess
 import textwrap
@@ -108,9 +110,62 @@ def everyone_waits_for_a_repair(saves, exit_code):
     assert (mailbox.stat().st_gid, mailbox.stat().st_mode & 0o7777) == (other_group(), 0o660)
 
 
+def start_archiving():
+    return subprocess.Popen(["sh", "-c", recipe("archive")], stdout=subprocess.DEVNULL)
+
+
+def numbers_kept():
+    """Those of the notices and marks in the mailbox, the history and the archives."""
+    text = "".join(path.read_text() for path in Path("..").rglob("*.mbox"))
+    numbers = re.findall(r"^X-Mailroom: \S+ \d+ (\d+) \S+ \w+ A$", text, re.MULTILINE)
+    return sorted(map(int, numbers))
+
+
+def collect_one():
+    run("deliver", "sales", "A")
+    run("collect", "sales", "A")
+
+
+def archiving_waits_for_a_compaction():
+    enter_new_room("waiting")
+    collect_one()
+    run("compact", "sales")
+    collect_one()
+    with open("sales.mbox") as mailbox:
+        fcntl.flock(mailbox, fcntl.LOCK_EX)
+        compactor = start("compact", "sales")
+        while subprocess.run(["flock", "-n", ".sales.lock", "true"]).returncode == 0:
+            time.sleep(0.01)
+        archiver = start_archiving()
+        time.sleep(0.2)
+        assert archiver.poll() is None
+
+    assert compactor.wait() == 0 and archiver.wait() == 0
+    assert os.listdir("history/sales") == ["000002-through-4.mbox"]
+    assert numbers_kept() == [1, 2, 3, 4]
+
+
+def archiving_loses_nothing_beside_killed_compactions():
+    enter_new_room("killed")
+    collect_one()
+    run("compact", "sales")
+    for _ in range(30):
+        collect_one()
+        compactor = start("compact", "sales")
+        time.sleep(random.uniform(0, 0.01))
+        archiver = start_archiving()
+        compactor.kill()
+        assert compactor.wait() in (0, -9) and archiver.wait() == 0
+
+    run("compact", "sales")
+    assert numbers_kept() == list(range(1, 63))
+
+
 TOP = Path.cwd()
 for count in range(3):
     for saves in itertools.product(SAVES, repeat=count):
         everyone_waits_for_a_repair(saves, exit_code=0)
 everyone_waits_for_a_repair(["in place"], exit_code=1)
 deliveries_outlast_a_save_like_vims()
+archiving_waits_for_a_compaction()
+archiving_loses_nothing_beside_killed_compactions()
