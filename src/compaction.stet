@@ -2,6 +2,7 @@
 //
 // It sorts a snapshot into a draft and a history file with no lock on the mailbox. Whatever is
 // appended meanwhile is copied to the draft as it is, the last of it under the lock.
+import file_details
 import io
 import ./copying { Plan, has_only_records, has_nothing_to_keep }
 import ./entries { are_at_most, header_at, numbers_rise }
@@ -126,6 +127,16 @@ fn rewrite(box: Mailbox, folder: History, snapshot: Snapshot, plan: Plan) -> Rep
       or any History.stage(_, _, _) returned files {
         after io.File.lock(_, _, _) returned _ { folder.was_seen_to_have(files.pending) }
       }
+  }
+
+  // No new file takes its place with another group or mode than the mailbox has under that lock.
+  claim before io.Folder.rename(_, _, new_name, _, _) {
+    any History.stage(_, _, _) returned files {
+      after io.File.lock(_, _, _) returned _ {
+        had_permissions_of(files.pending, snapshot.file)
+          and (new_name == box.record_path() or had_permissions_of(files.draft, snapshot.file))
+      }
+    }
   }
 
   // The arrivals follow what was kept, and each round of them starts where the last one ended.
@@ -351,6 +362,14 @@ fn clear(draft: io.File) {
   }
 
   draft.resize(0)
+}
+
+spec fn had_permissions_of(file: io.File, source: io.File) -> Bool {
+  any file_details.metadata_of<io.File>(one) returned found {
+    identical(one, file) and any file_details.metadata_of<io.File>(other) returned wanted {
+      identical(other, source) and found.group == wanted.group and found.mode == wanted.mode
+    }
+  }
 }
 
 spec fn is_all_collected(contents: [u8]) -> Bool {

@@ -20,7 +20,7 @@ fn interrupt(command: Str, meanwhile: concurrent fn()) -> CommandResult? {
 }
 
 // Also returns what `meanwhile` did.
-fn interrupt_with<T: Owned>(command: Str, meanwhile: concurrent fn() -> T) -> (CommandResult, T)? {
+pub fn interrupt_with<T: Owned>(command: Str, meanwhile: concurrent fn() -> T) -> (CommandResult, T)? {
   operation = each(1..=max_operations)
   (outcome, pause) =
     sim.pause_at_file_operation(operation, 2s, () => run_command(command), _ => meanwhile())
@@ -271,9 +271,9 @@ test "a compaction whose history is cleared as it waits to swap fails" with scen
 }
 
 // Once a run has the lock for its swap, it's too late for it to notice.
-fn is_too_late() -> Bool {
+pub fn is_too_late() -> Bool {
   _lock = io.lock("sales.mbox", 0s) catch io.Error { reason: :busy, .. } { return true }
-  not stored().contains("A was collected")
+  not stored().contains("was collected")
 }
 
 type Clearing = remove_file | replace_file | remove_folder | remake_folder | rename_folder
