@@ -17,6 +17,7 @@ None.
 10. A report says `emptied:` exactly when that run replaced the mailbox with a file of 0 bytes.
 11. A mailbox with a waiting parcel is never emptied.
 12. An acknowledged message is never lost by repairing or archiving as README.md says.
+13. A compaction never changes the mailbox's group or mode.
 
 ## Other rules
 - A mailbox is an mbox file (mboxrd). No other program appends to it, and any other text that's
@@ -49,7 +50,9 @@ None.
 - A compaction undoes a repair that was made without the locks, to text that it has already copied.
 - A compaction puts nothing between two unreadable texts that it brings together. If they then make
   an intact message, it counts, though it was never acknowledged.
-- The new mailbox, the history file and the saved record get the old mailbox's group and permissions.
+- The new mailbox, the history file and the saved record get the group and the whole mode that the
+  old mailbox has at the swap. A run that can't give them those exits with 1, names the mailbox, and
+  changes none of the three, whatever the mode is. It may leave the empty folders that it made.
 - If the mailbox is edited between a compaction's two passes, that run fails and changes nothing.
 - A compaction whose history file is removed, replaced or moved out of its folder before the run has
   the lock for its swap exits with 1, names that file, and leaves the mailbox as it was. If the

@@ -64,6 +64,12 @@ at one time: `log` took 39 MB for 200,000.
 | .sales.next, .sales.edit | A new .sales.last as it's written, and a mailbox's copy as it's repaired. If one is left behind, it's ignored and later replaced. |
 
 If several users share a room, give it a setgid group, and have them all use umask 002 or 007.
+Otherwise the folders that one of them makes may shut the others out.
+
+A compaction keeps the mailbox's group and mode, and gives them to its history file and .sales.last.
+If it can't, as when you aren't in that group and the room isn't setgid, it exits with 1 and leaves
+them all as they were. Root or a member of the group can then compact. Unless that's root, the new
+files are theirs, so a former owner has only the access that the group or everyone has.
 
 ## How a compaction works
 
@@ -150,6 +156,9 @@ Proved:
   synced. By then, all that has arrived since the snapshot has been copied to the draft and synced,
   except a line break that ends the snapshot's half line. The history file was seen to be still in its
   folder once the run had that lock. That a waiting writer then moves to the new file is only tested.
+- **Permissions.** Before the draft or a new .sales.last takes its place, it's seen to have the group
+  and the mode that the mailbox has under the swap's lock. So is the history file, before the swap.
+  That's checked on every run. That a run which fails the check changes nothing is only tested.
 - **Emptying.** The draft is cut to 0 bytes only if every notice and reminder in the snapshot has a
   later mark, no notice, reminder or mark has arrived since, and the run's record is synced beside the
   mailbox. The cut is synced before the swap, and a run that succeeds counts as emptied just if it
@@ -193,7 +202,9 @@ Tested:
   beside compactions that are killed. Their memory was only measured by hand.
 - The commands above for repairing a mailbox, with editors that save in four ways, as others wait.
   Those for archiving, beside a compaction that's held up and ones that are killed.
-- The group and the mode of each file and folder in a shared room. No test runs as a second user.
+- The group and the mode of each file and folder in a shared room. Compactions by an owner, a member
+  and an outsider, and a chmod or a chgrp at each step, in simulation. No test of the built program
+  runs as a second user.
 
 Checked at run time: each message's checksum, that a compaction's two passes read bytes with the same
 checksum, and that nothing else has replaced the mailbox just before the swap.

@@ -2,13 +2,13 @@
 //
 // It sorts a snapshot into a draft and a history file with no lock on the mailbox. Whatever is
 // appended meanwhile is copied to the draft as it is, the last of it under the lock.
-import file_details
 import io
 import ./copying { Plan, has_only_records, has_nothing_to_keep }
 import ./entries { are_at_most, header_at, numbers_rise }
 import ./history { History, Staged }
 import ./mailbox { Mailbox, Snapshot, holds_no_file_lock }
 import ./message { Header }
+import ./permissions { were_seen_to_match }
 import ./pieces { reads_as }
 import ./tally { Tally }
 
@@ -76,6 +76,7 @@ pub fn compact(box: Mailbox, retires_unreadable: Bool) -> Report {
     Mailbox.snapshot,
     rewrite,
     History.settle,
+    discard_record,
   ]
 
   folder = history.open(box)
@@ -87,6 +88,7 @@ pub fn compact(box: Mailbox, retires_unreadable: Bool) -> Report {
   plan = Plan { survey, retires_unreadable }
   report = rewrite(box, folder, snapshot, plan) catch e {
     // This gives the disk's space back. If it fails too, the next run settles.
+    discard_record(box) catch _ {}
     folder.settle(box) catch _ {}
     fail e
   }
@@ -99,9 +101,10 @@ fn rewrite(box: Mailbox, folder: History, snapshot: Snapshot, plan: Plan) -> Rep
   claim never uses files except [
     files.read,
     History.stage,
+    permissions.give,
     copying.sort_into,
     add_record,
-    save_record,
+    stage_record,
     io.File.sync,
     Mailbox.settled_size,
     Draft.catch_up,
@@ -115,26 +118,23 @@ fn rewrite(box: Mailbox, folder: History, snapshot: Snapshot, plan: Plan) -> Rep
       and any History.stage(_, _, _) returned files {
         identical(draft.file, files.draft)
           and copying.sort_into(files, snapshot) returned _
-          and io.File.sync(files.pending) returned _
+          and after copying.sort_into(_, _, _) returned _ { io.File.sync(files.pending) returned _ }
       }
   }
-
-  claim before io.File.sync(_) { copying.sort_into returned _ }
 
   // What's retired leaves the mailbox only if its file was still there once the run had the lock.
-  claim before io.Folder.rename(_, _, new_name, _, _) {
-    new_name == box.record_path()
-      or any History.stage(_, _, _) returned files {
-        after io.File.lock(_, _, _) returned _ { folder.was_seen_to_have(files.pending) }
-      }
+  claim before replace_mailbox(_) {
+    any History.stage(_, _, _) returned files {
+      after io.File.lock(_, _, _) returned _ { folder.was_seen_to_have(files.pending) }
+    }
   }
 
-  // No new file takes its place with another group or mode than the mailbox has under that lock.
-  claim before io.Folder.rename(_, _, new_name, _, _) {
+  // Both files then have the group and the mode that the mailbox has under that lock.
+  claim before replace_mailbox(_) {
     any History.stage(_, _, _) returned files {
       after io.File.lock(_, _, _) returned _ {
-        had_permissions_of(files.pending, snapshot.file)
-          and (new_name == box.record_path() or had_permissions_of(files.draft, snapshot.file))
+        were_seen_to_match(files.draft, snapshot.file)
+          and were_seen_to_match(files.pending, snapshot.file)
       }
     }
   }
@@ -167,10 +167,20 @@ fn rewrite(box: Mailbox, folder: History, snapshot: Snapshot, plan: Plan) -> Rep
   claim before clear(_) { has_found_no_arrival(snapshot.file) }
 
   // By then, a record with that number is on the disk beside the mailbox.
-  claim before clear(_) { save_record(box) returned _ }
+  claim before clear(_) {
+    stage_record(box) returned _ and publish_record(box) returned _
+  }
+
+  // The saved record is replaced only by a whole one, which has the mailbox's group and mode too.
+  claim before publish_record(_) {
+    any stage_record(_, _, _) returned record {
+      after io.File.lock(_, _, _) returned _ { were_seen_to_match(record, snapshot.file) }
+    }
+  }
 
   through = box.last_number(snapshot.file, snapshot.size)
   staged = folder.stage(box, through)
+  permissions.give(staged.draft, snapshot.file)  // If it can't, there's no point in copying.
   (kept, retired) = copying.sort_into(staged, snapshot, plan)
   add_record(staged.draft, through, staged.path)
   staged.pending.sync()
@@ -178,11 +188,12 @@ fn rewrite(box: Mailbox, folder: History, snapshot: Snapshot, plan: Plan) -> Rep
 
   // A saved record is always renewed, since an empty mailbox's numbers go on from it alone.
   keeps_nothing = kept == (Tally {})
-  if keeps_nothing or box.room.exists(box.record_path()) { save_record(box, through, staged.path) }
+  saves_record = keeps_nothing or box.room.exists(box.record_path())
+  record = if saves_record { some(stage_record(box, through, staged.path)) } else { none }
 
   var draft = Draft { file: staged.draft, snapshot_size: snapshot.size }
   draft.get_close(box, snapshot.file)
-  is_emptied = draft.lock_and_swap(box, snapshot.file, folder, staged, keeps_nothing)
+  is_emptied = draft.lock_and_swap(box, snapshot.file, folder, staged, record, keeps_nothing)
   snapshot.file.unlock()
   Report { kept, retired, caught_up: draft.caught_up, history_path: staged.path, is_emptied }
 }
@@ -205,28 +216,28 @@ fn add_record(target: io.File, number: Size, history_path: Str) {
   target.add(concat([entries.missing_line_break(target, target.size()), record]))
 }
 
-// Keeps the last number outside both the mailbox and the history folder, which may be archived.
-// Unlike `save`, this gives a new file the mailbox's group and permissions.
-fn save_record(box: Mailbox, number: Size, history_path: Str) {
-  claim never uses files except [
-    io.Folder.remove,
-    io.Folder.create_new,
-    add_record,
-    io.File.sync,
-    io.Folder.rename,
-    io.Folder.sync,
-  ]
+// The saved record keeps the last number outside both the mailbox and the history folder, which may
+// be archived. This writes the next one.
+fn stage_record(box: Mailbox, number: Size, history_path: Str) -> io.File {
+  claim never uses files except [discard_record, io.Folder.create_new, add_record, io.File.sync]
+  claim before io.Folder.create_new(_, name, _, _, _) { name == unfinished_record_path(box) }
+  claim if succeeds {
+    (any io.Folder.create_new(_, _, _, _, _) returned file { identical(file, result) })
+      and add_record(result, number) returned _
+      and after add_record(_, _, _) returned _ { io.File.sync(result) returned _ }
+  }
 
-  // It touches just its own two names, and replaces the last record only with a whole one.
-  claim before io.Folder.remove(_, name, _) { name == unfinished_record_path(box) }
+  discard_record(box)
+  file = box.room.create_new(unfinished_record_path(box), replacing: box.path())
+  add_record(file, number, history_path)
+  file.sync()
+  file
+}
+
+fn publish_record(box: Mailbox) {
+  claim never uses files except [io.Folder.rename, io.Folder.sync]
   claim before io.Folder.rename(_, name, new_name, _, _) {
-    name == unfinished_record_path(box)
-      and new_name == box.record_path()
-      and any io.Folder.create_new(_, created, _, _, _) returned file {
-        created == name
-          and add_record(file, number) returned _
-          and after add_record(_, _, _) returned _ { io.File.sync(file) returned _ }
-      }
+    name == unfinished_record_path(box) and new_name == box.record_path()
   }
 
   claim if succeeds {
@@ -235,13 +246,15 @@ fn save_record(box: Mailbox, number: Size, history_path: Str) {
     }
   }
 
-  unfinished = unfinished_record_path(box)
-  box.room.remove(unfinished, durable: false)
-  file = box.room.create_new(unfinished, replacing: box.path())
-  add_record(file, number, history_path)
-  file.sync()
-  box.room.rename(unfinished, box.record_path(), durable: false)
+  box.room.rename(unfinished_record_path(box), box.record_path(), durable: false)
   box.room.sync()
+}
+
+fn discard_record(box: Mailbox) {
+  claim never uses files except [io.Folder.remove]
+  claim before io.Folder.remove(_, name, _) { name == unfinished_record_path(box) }
+
+  box.room.remove(unfinished_record_path(box), durable: false)
 }
 
 fn unfinished_record_path(box: Mailbox) -> Text { ".{box.department}.next" }
@@ -290,16 +303,18 @@ fn Draft.lock_and_swap(
   source: io.File,
   folder: History,
   staged: Staged,
+  record: io.File?,
   keeps_nothing: Bool,
 ) -> Bool {
   claim never uses files except [
     files.read,
     io.File.lock,
     Draft.catch_up,
+    permissions.give,
+    publish_record,
     clear,
     io.File.sync,
-    io.Folder.rename,
-    io.Folder.sync,
+    replace_mailbox,
   ]
 
   // It looks at the mailbox only under that file's own lock, which it never lets go of.
@@ -308,7 +323,7 @@ fn Draft.lock_and_swap(
   claim io.File.lock.calls.size <= 1, io.File.unlock never called
 
   // The draft takes the mailbox's name only once the last arrivals are in it, and on the disk.
-  claim before io.Folder.rename(_, _, _, _, _) {
+  claim before replace_mailbox(_) {
     (any io.File.size(file) returned size {
       identical(file, source) and Draft.catch_up(_, source, size) returned _
     }) and after Draft.catch_up(_, _, _) returned _ { io.File.sync(old @file) returned _ }
@@ -316,18 +331,49 @@ fn Draft.lock_and_swap(
 
   // If the draft is cleared, that comes after the last arrivals, and is on the disk by the swap.
   claim before clear(file) {
-    identical(file, old @file) and Draft.catch_up returned _ and io.Folder.rename never called
+    identical(file, old @file) and Draft.catch_up returned _ and replace_mailbox never called
   }
 
   claim before Draft.catch_up(_, _, _) { clear never called }
-  claim before io.Folder.rename(_, _, _, _, _) {
+  claim before replace_mailbox(_) {
     after clear(file) returned _ { io.File.sync(file) returned _ }
   }
 
   // It replaces no other file than the one that it locked.
-  claim before io.Folder.rename(parent, name, new_name, _, into) {
-    Mailbox.is_current(box, source) returned true
-      and identical(parent, box.room)
+  claim before replace_mailbox(replaced) {
+    identical(replaced, box) and Mailbox.is_current(box, source) returned true
+  }
+
+  claim if succeeds { replace_mailbox returned _ }
+
+  source.lock(box.wait, shared: true)
+  @catch_up(source, source.size())
+
+  // The mailbox's group or mode may have changed during the copy. The saved record has waited until
+  // now, so that a run that can't follow such a change leaves it as it was.
+  permissions.give(staged.pending, source)
+  if record is some(file) {
+    permissions.give(file, source)
+    publish_record(box)
+  }
+
+  // Only now is it known that nothing has arrived, so that the draft has just its record.
+  is_emptied = keeps_nothing and @caught_up == (Tally {})
+  if is_emptied { clear(@file) }
+  permissions.give(@file, source)
+
+  // A durable rename would make both syncs, but it skips a file that it can't open again.
+  @file.sync()
+  if not box.is_current(source) { fail source.error(:changed) }
+  if not folder.has_pending(staged) { fail staged.pending.error(:missing) }
+  replace_mailbox(box)
+  is_emptied
+}
+
+fn replace_mailbox(box: Mailbox) {
+  claim never uses files except [io.Folder.rename, io.Folder.sync]
+  claim before io.Folder.rename(folder, name, new_name, _, into) {
+    identical(folder, box.room)
       and name == history.draft_path(box)
       and new_name == box.path()
       and into is none
@@ -339,20 +385,8 @@ fn Draft.lock_and_swap(
     }
   }
 
-  source.lock(box.wait, shared: true)
-  @catch_up(source, source.size())
-
-  // Only now is it known that nothing has arrived, so that the draft has just its record.
-  is_emptied = keeps_nothing and @caught_up == (Tally {})
-  if is_emptied { clear(@file) }
-
-  // A durable rename would make both syncs, but it skips a file that it can't open again.
-  @file.sync()
-  if not box.is_current(source) { fail source.error(:changed) }
-  if not folder.has_pending(staged) { fail staged.pending.error(:missing) }
   box.room.rename(history.draft_path(box), box.path(), durable: false)
   box.room.sync()
-  is_emptied
 }
 
 fn clear(draft: io.File) {
@@ -362,14 +396,6 @@ fn clear(draft: io.File) {
   }
 
   draft.resize(0)
-}
-
-spec fn had_permissions_of(file: io.File, source: io.File) -> Bool {
-  any file_details.metadata_of<io.File>(one) returned found {
-    identical(one, file) and any file_details.metadata_of<io.File>(other) returned wanted {
-      identical(other, source) and found.group == wanted.group and found.mode == wanted.mode
-    }
-  }
 }
 
 spec fn is_all_collected(contents: [u8]) -> Bool {

@@ -12,6 +12,7 @@ import ./display
 import ./lookup
 import ./mailbox { Department, Mailbox, Name }
 import ./message { Header, Parcel }
+import ./permissions
 import ./readers
 import ./search { Period }
 
@@ -139,6 +140,7 @@ pub fn main() -> u8 {
         exit_failed,
         "mailroom: {e.path} isn't a place in this mailbox; remove it to read from the start",
       )
+      permissions.NotKept(e) => io.report(exit_failed, "mailroom: {e}")
       io.Error(e) if e.reason is :busy => io.report(exit_try_again, "mailroom: {e}")
       io.Error(e) => io.report(exit_failed, "mailroom: {e}")
     }

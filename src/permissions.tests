@@ -53,7 +53,7 @@ test "an owner who isn't in the mailbox's group can't compact it, and a member c
     outcome = run_command("compact sales")
     expect outcome.exit_code == 1 and room_state() == before
     expect outcome.stderr.contains(
-      "sales.mbox: can't give new files its group (1234) and mode (660)"
+      "\"sales.mbox\": can't give new files its group (1234) and mode (660)"
     )
 
     act_as(1001, group: department)

@@ -20,7 +20,10 @@ fn interrupt(command: Str, meanwhile: concurrent fn()) -> CommandResult? {
 }
 
 // Also returns what `meanwhile` did.
-pub fn interrupt_with<T: Owned>(command: Str, meanwhile: concurrent fn() -> T) -> (CommandResult, T)? {
+pub fn interrupt_with<T: Owned>(
+  command: Str,
+  meanwhile: concurrent fn() -> T,
+) -> (CommandResult, T)? {
   operation = each(1..=max_operations)
   (outcome, pause) =
     sim.pause_at_file_operation(operation, 2s, () => run_command(command), _ => meanwhile())

@@ -71,3 +71,16 @@ expect_found plain -maxdepth 1 -type f <<END
 660 $group .sales.last
 660 $group sales.mbox
 END
+
+# strace gives the refusal that Linux gives to an owner who isn't in the mailbox's group.
+strace -o /dev/null true 2> /dev/null || exit 0
+"$PROGRAM" --room plain deliver sales C < /dev/null > /dev/null
+"$PROGRAM" --room plain collect sales C > /dev/null
+list_files() { find plain -type f -printf '%m %G %i %s %P\n' | LC_ALL=C sort; }
+list_files > before
+code=0
+strace -o /dev/null -e inject=fchown:error=EPERM "$PROGRAM" --room plain compact sales 2> printed ||
+  code=$?
+test "$code" = 1
+grep -qF "sales.mbox\": can't give new files its group ($group) and mode (660)" printed
+list_files | diff before -
