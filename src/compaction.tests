@@ -118,3 +118,18 @@ test "a number that can't be raised is an error, and changes nothing" with scena
     expect run_command(command).exit_code == 1 and stored() == before
   })
 }
+
+test "someone else's pending file is left alone, and doesn't stop a compaction" with scenarios {
+  with_mailroom(() => {
+    fill_mailbox()
+    write_file("history/sales/claims.pending", "mine")
+    is_name_taken = each(false, true)
+    if is_name_taken { write_file("history/sales/claims", "mine too") }
+    if each(false, true) { write_file(".sales.draft", "left by a killed run") }
+
+    expect output_of("compact sales").ends_with("history: history/sales/000001-through-5.mbox\n")
+    expect read_file("history/sales/claims.pending") == "mine"
+    expect read_file("history/sales/claims") == if is_name_taken { "mine too" } else { none }
+    expect run_command("log sales").stderr.contains("claims.pending: skipped")
+  })
+}
