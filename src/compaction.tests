@@ -1,5 +1,7 @@
 import server/scenarios { check_all_or_nothing, read_file, run_command, write_file }
-import ./scene { append_raw, output_of, run_all, stored, subjects, unread, with_mailroom }
+import ./scene {
+  append_raw, history_paths, output_of, run_all, stored, subjects, unread, with_mailroom,
+}
 
 fn fill_mailbox() {
   run_all([
@@ -131,5 +133,42 @@ test "someone else's pending file is left alone, and doesn't stop a compaction" 
     expect read_file("history/sales/claims.pending") == "mine"
     expect read_file("history/sales/claims") == if is_name_taken { "mine too" } else { none }
     expect run_command("log sales").stderr.contains("claims.pending: skipped")
+  })
+}
+
+// Each of these names is one slip away from one that a compaction gives.
+fn stray_names(number: Int) -> List<Text> {
+  stems: List<Text> = [
+    "",
+    "{number}",
+    "7-through-{number}.mbox",
+    "0{number.zero_pad(6)}-through-5.mbox",
+    "000000-through-{number}.mbox",
+    "000007-through-0{number}.mbox",
+    "000007-through-{number}",
+    "000007-through-{number}.mbox.gz",
+    "000007-through-{number}.mbox.pending.old",
+    "old-000007-through-{number}.mbox",
+  ]
+
+  stems.map(stem => "{stem}.pending")
+    + stems.filter(stem => not stem.is_empty())
+    + ["000007-through-{number}.mbox.pending.pending"]
+}
+
+test "whatever else is in the history folder, a compaction works as it would without"
+    with scenarios {
+  names = stray_names(each(99, 1 << 56))
+  with_mailroom(() => {
+    fill_mailbox()
+    append_raw(each("", "torn"))
+    write_file("legal.mbox", stored())
+    for name in names { write_file("history/sales/{name}", name) }
+    if each(false, true) { write_file(".sales.draft", "left by a killed run") }
+
+    expect output_of("compact sales") == output_of("compact legal").replace("legal", "sales")
+    for name in names { expect read_file("history/sales/{name}") == name }
+    expect history_paths().size == names.size + 1
+    expect run_command("log sales").stderr.count(": skipped") == names.size
   })
 }

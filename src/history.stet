@@ -142,6 +142,10 @@ pub fn History.settle(self, box: Mailbox) {
       and into is none
   }
 
+  // Whatever else is in the folder is someone else's.
+  claim before io.Folder.remove(folder, name, _) { is_draft(box, folder, name) or is_given(name) }
+  claim before io.Folder.rename_new(_, name, _, _, _) { is_given(name) }
+
   // It leaves nothing unsettled.
   claim if succeeds {
     io.Folder.remove(box.room, draft_path(box), true) returned _
@@ -184,6 +188,11 @@ spec fn is_draft(box: Mailbox, folder: io.Folder, name: Str) -> Bool {
 
 spec fn History.is_pending(self, folder: io.Folder, name: Str) -> Bool {
   identical(folder, @folder) and name.ends_with(pending_suffix)
+}
+
+// Some run gives its pending file this name.
+spec fn is_given(name: Str) -> Bool {
+  any batch: Batch { batch.run > 0 and name == batch.file_name() + pending_suffix }
 }
 
 spec fn found_draft(box: Mailbox, was_there: Bool) -> Bool {
