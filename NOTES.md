@@ -17,7 +17,7 @@ None.
 10. A report says `emptied:` exactly when that run replaced the mailbox with a file of 0 bytes.
 11. A mailbox with a waiting parcel is never emptied.
 12. An acknowledged message is never lost by repairing or archiving as README.md says.
-13. A compaction never changes the mailbox's group or mode.
+13. A compaction never changes the mailbox's group or mode, or a file that isn't its own.
 
 ## Other rules
 - A mailbox is an mbox file (mboxrd). No other program appends to it, and any other text that's
@@ -59,6 +59,8 @@ None.
   folder is gone too, its draft stays for the next run to remove. If the folder is only renamed, the
   file is published there.
 - A compaction that stops after its swap may print no report, and the next doesn't print it either.
+- A history file is one whose name is spelled as a compaction spells it, with or without `.pending`.
+  Any other, such as 1-through-5.mbox, gives no number, and only gets a warning from a lookup.
 - History files are numbered from the highest that's still in the folder.
 - A delivery or a read may list the history folder if the mailbox has an unreadable end, or is empty
   and has no saved record. It fails if that folder or the saved record is there but can't be read.
@@ -76,6 +78,5 @@ None.
 - If a history file is archived while a lookup runs, the lookup fails and names the file, unless it
   has finished with it.
 - A lookup shows a repaired message in order of number, whichever file it's in.
-- A lookup searches only names that are spelled as a compaction spells them, so it warns of
-  1-through-5.mbox. It skips the pending file of a run that hasn't swapped, with no warning.
+- A lookup skips the pending file of a run that hasn't swapped, with no warning.
 - As it starts, a lookup waits for a delivery that's being written, as `list` does.

@@ -60,7 +60,7 @@ at one time: `log` took 39 MB for 200,000.
 | readers/sales/ann/place | The number of the last message that ann was shown. |
 | .sales.last | The latest compaction's record, once one has kept nothing. It gives an empty mailbox's last number, even if all the history is archived, so back it up and move it with the mailbox. |
 | .sales.lock/ | An empty folder, which a compaction locks. It stays, and never goes stale. |
-| .sales.draft, history/sales/*.pending | A compaction's work. After a crash, leave them for the next one to settle. |
+| .sales.draft, history/sales/\*-through-\*.mbox.pending | A compaction's work. After a crash, leave them for the next one to settle. |
 | .sales.next, .sales.edit | A new .sales.last as it's written, and a mailbox's copy as it's repaired. If one is left behind, it's ignored and later replaced. |
 
 If several users share a room, give it a setgid group, and have them all use umask 002 or 007.
@@ -165,9 +165,9 @@ Proved:
   made that cut. That it does so whenever nothing is left, and that unreadable text prevents it unless
   it's retired, are only tested.
 - **After a crash.** If a draft was left, the next compaction removes the `.pending` files, then the
-  draft, and nothing else. If not, it syncs the swap and gives them all their final names. That means
-  every name in the department's history folder that ends in `.pending`, whoever made the file. That
-  these steps keep each message exactly once is only tested.
+  draft, and nothing else. If not, it syncs the swap and gives them all their final names. It touches
+  no file there whose name no compaction gives. That it knows each name that one does give, and that
+  these steps keep each message exactly once, are only tested.
 - **Readers.** If the mailbox's numbers rise, a read picks exactly the messages above the reader's
   place, other than compactions' records, each once and in order. It saves the highest number as the
   new place, after the output is written and the mailbox is synced. Which places are refused as past

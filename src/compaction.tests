@@ -109,8 +109,8 @@ test "a number that can't be raised is an error, and changes nothing" with scena
   largest = 1 << 56
   (name, ending, command) = each(
     ("{largest}-through-1.mbox", "", "compact sales"),
-    ("1-through-{largest}.mbox", "torn", "compact sales"),
-    ("1-through-{largest - 1}.mbox", "torn", "deliver sales C"),
+    ("000001-through-{largest}.mbox", "torn", "compact sales"),
+    ("000001-through-{largest - 1}.mbox", "torn", "deliver sales C"),
   )
   with_mailroom(() => {
     fill_mailbox()

@@ -29,17 +29,20 @@ fn last_name(path: Str) -> Str { path.cut_last('/').1 else path }
 
 fn Batch.file_name(self) -> Text { "{@run.zero_pad(6)}-through-{@through}.mbox" }
 
+// Returns none unless the name is spelled just as a compaction spells it.
 fn parse_batch(name: Str) -> Batch? {
   (run, through) = (try name.strip_suffix(".mbox")).cut_text("-through-")
-  Batch { run: try message.parse_size(run), through: try message.parse_size(try through) }
+  batch = Batch { run: try message.parse_size(run), through: try message.parse_size(try through) }
+  if batch.run > 0 and batch.file_name() == name { batch } else { none }
 }
+
+fn parse_pending(name: Str) -> Batch? { parse_batch(try name.strip_suffix(pending_suffix)) }
 
 fn batches(names: [Text]) -> List<Batch> { names.filter_map(name => parse_batch(name)) }
 
 // Whether a compaction could have given the file its name, pending or published.
 pub fn is_batch(path: Str) -> Bool {
-  name = last_name(path).trim_suffix(pending_suffix)
-  parse_batch(name) is some(batch) and batch.run > 0 and batch.file_name() == name
+  parse_batch(last_name(path).trim_suffix(pending_suffix)) is not none
 }
 
 // All that's in the folder, as paths from the room.
@@ -152,7 +155,7 @@ pub fn History.settle(self, box: Mailbox) {
       or (found_draft(box, false) and @has_published_all_pending())
   }
 
-  pending_names = @folder.list_names().filter(name => name.ends_with(pending_suffix))
+  pending_names = @folder.list_names().filter(name => parse_pending(name) is not none)
   if box.room.exists(draft_path(box)) {
     for done, name in pending_names {
       invariant every i in 0..done { io.Folder.remove(@folder, pending_names[i]) returned _ }
@@ -206,7 +209,7 @@ spec fn History.has_discarded_all_pending(self) -> Bool {
     and (after io.Folder.remove(_, _, _) returned _ { was_synced(@folder) })
     and last io.Folder.list_names(@folder, "") returned names
     and every name in names {
-      not name.ends_with(pending_suffix) or io.Folder.remove(@folder, name) returned _
+      parse_pending(name) is none or io.Folder.remove(@folder, name) returned _
     }
 }
 
@@ -215,6 +218,6 @@ spec fn History.has_published_all_pending(self) -> Bool {
     and (after io.Folder.rename_new(_, _, _, _, _) returned _ { was_synced(@folder) })
     and last io.Folder.list_names(@folder, "") returned names
     and every name in names {
-      not name.ends_with(pending_suffix) or io.Folder.rename_new(@folder, name) returned _
+      parse_pending(name) is none or io.Folder.rename_new(@folder, name) returned _
     }
 }
