@@ -82,6 +82,11 @@ fn append(box: Mailbox, take turn: io.Appender, event: Event, body: [u8]) -> Hea
     }
   }
 
+  // It's above what the room's other files show as used, too.
+  claim if succeeds {
+    any Mailbox.last_number(asked, _, _) returned used { identical(asked, box) and used < result.number }
+  }
+
   last = box.last_number(turn.file, turn.size)
   number = Size.of(last + 1) else fail turn.file.error(:too_large)
   header = Header { number, sent: Clock.now(), event }

@@ -91,6 +91,14 @@ pub fn Mailbox.last_number(self, file: io.File, size: Size) -> Size {
     }
   }
 
+  // It always asks the saved record and the history too, and is no lower than what they answer.
+  claim if succeeds {
+    Mailbox.saved_number(self) called
+      and history.last_number(self) called
+      and (every Mailbox.saved_number(_) returned saved { (saved else 0) <= result })
+      and every history.last_number(_) returned named { named <= result }
+  }
+
   last = entries.find_last(file, size)
   if last is some(found) and found.end == size { return found.header.number }
 

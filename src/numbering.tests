@@ -1,6 +1,7 @@
 // A new message's number, when the mailbox, the saved record and the history don't agree.
-import server/scenarios { CommandResult, run_command, write_file }
-import ./scene { archive_history, output_of, run_all, stored, unread, with_mailroom }
+import server/scenarios { CommandResult, main_host, run_command, write_file }
+import ./message { Event, Header }
+import ./scene { archive_history, numbers_in, output_of, run_all, stored, unread, with_mailroom }
 
 const crate_notice = """
   From mailroom Wed Jan  6 09:00:00 2027
@@ -61,5 +62,97 @@ test "a delivery is refused if only a damaged record knows the last number" with
     // README.md gives this way to go on.
     write_file("history/sales/000001-through-2.mbox", "")
     expect output_of("deliver sales C") == "#3 Parcel C has arrived\n"
+  })
+}
+
+// What each of the three may be like. `number` is the highest that can be read from it.
+table Contents | number: Int | is_torn: Bool {
+  empty        | 0           | false
+  only_torn    | 0           | true
+  intact       | 20          | false
+  torn         | 20          | true
+}
+
+table Saved | number: Int {
+  missing   | 0
+  damaged   | 0
+  denied    | 0
+  behind    | 10
+  ahead     | 30
+}
+
+table Named | number: Int {
+  missing   | 0
+  stray     | 0
+  denied    | 0
+  behind    | 5
+  between   | 25
+  ahead     | 40
+  swapped   | 40
+  unswapped | 40
+}
+
+fn encoded(number: Size, event: Event) -> List<u8> {
+  message.encode(Header { number, sent: Moment.epoch(), event }, "")
+}
+
+fn make_room(contents: Contents, saved: Saved, named: Named) {
+  whole = if contents.number > 0 { encoded(contents.number, :notice("A")) } else { [] }
+  write_file("sales.mbox", concat([whole, if contents.is_torn { "Fro" } else { "" }]))
+  match saved {
+    :missing => {}
+    :damaged => write_file(".sales.last", encoded(99, :compacted)[1..])
+    :denied => write_file(".sales.last", encoded(99, :compacted))
+    :behind | :ahead => write_file(".sales.last", encoded(saved.number, :compacted))
+  }
+
+  // The latest run needn't have the highest number, if files were archived and put back.
+  batch = "000001-through-{named.number}.mbox"
+  names: List<Text> = match named {
+    :missing => []
+    :stray => ["1-through-99.mbox", "claims.pending"]
+    :denied => ["000001-through-99.mbox"]
+    :behind | :between | :ahead => [batch, "000002-through-1.mbox"]
+    :swapped | :unswapped => ["{batch}.pending"]
+  }
+
+  for name in names { write_file("history/sales/{name}", "") }
+  if named == :unswapped { write_file(".sales.draft", "") }
+  main_host().edit_disk(disk => {
+    if saved == :denied { disk.denied.push(".sales.last") }
+    if named == :denied { disk.denied.push("history/sales") }
+  })
+}
+
+// The file that a delivery can't do without, if there is one.
+fn lacking(contents: Contents, saved: Saved, named: Named) -> Str? {
+  if contents == :intact { return none }
+  if contents.number == 0 and saved == :denied { return ".sales.last" }
+  if named == :denied and (contents.is_torn or saved.number == 0) { return "history/sales" }
+  if contents == :empty and saved == :damaged and named.number == 0 { return ".sales.last" }
+  none
+}
+
+test "whatever the room's files show as used, the next number and a reader go on from it"
+    with scenarios {
+  (contents, saved, named) = (each(Contents.all), each(Saved.all), each(Named.all))
+  with_mailroom(() => {
+    make_room(contents, saved, named)
+    if lacking(contents, saved, named) is some(path) {
+      before = stored()
+      outcome = run_command("deliver sales B")
+      expect outcome.exit_code == 1 and outcome.stderr.contains(path) and stored() == before
+      return
+    }
+
+    // A run that never swapped has already counted the torn text.
+    skipped = if contents.is_torn and named != :unswapped { 1 } else { 0 }
+    last = max(contents.number, max(saved.number, named.number)) + skipped
+    write_file("readers/sales/ann/place", "{last}\n")
+    write_file("readers/sales/bo/place", "{last + 1}\n")
+    expect unread("ann").is_empty()
+    expect run_command("read sales bo").stderr.contains("isn't a place in this mailbox")
+    expect numbers_in(output_of("deliver sales B")) == [last + 1]
+    expect unread("ann") == [last + 1]
   })
 }
