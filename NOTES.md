@@ -18,6 +18,7 @@ None.
 11. A mailbox with a waiting parcel is never emptied.
 12. An acknowledged message is never lost by repairing or archiving as README.md says.
 13. A compaction never changes the mailbox's group or mode, or a file that isn't its own.
+14. No number that the room's readable files still show as used is given to a new message.
 
 ## Other rules
 - A mailbox is an mbox file (mboxrd). No other program appends to it, and any other text that's
@@ -29,21 +30,20 @@ None.
 - Only `deliver` creates a mailbox, and no command creates the room.
 - Message numbers rise within a department, and skip ahead after unreadable text, so that a damaged
   message's number isn't used again.
-- After a restore from a backup, numbers go on from the backup's last. If only an empty mailbox is
-  restored, they go on from the latest compaction's.
+- The last number used is the highest that the mailbox, an intact saved record or a history file's
+  name gives, even after a restore from a backup. A skip starts from there. The pending file of a run
+  that hasn't swapped counts too, but adds nothing to a skip.
 - A reader isn't shown what was retired while they were behind, or a damaged message that's repaired
   after they've read past it.
 - A read that fails leaves the reader's place alone, so the next may repeat messages.
-- A reader whose place is damaged or past the mailbox's end is refused. Once new messages reach
-  that place, the refusal ends and those are skipped. So after restoring a mailbox from a backup,
-  restore or remove its readers' places too. An empty mailbox ends at the last number that was used.
+- A reader whose place is damaged or above the last number used is refused. Once new messages reach
+  that place, the refusal ends and those are skipped.
 - A compaction that retires something, and leaves no notice, reminder, mark or unreadable text,
   leaves a file of 0 bytes. What arrives before the swap counts as left.
 - Any other compaction that retires something leaves a record of its own in the mailbox, which
   readers and reports don't show.
 - Numbers and readers' places outlast an emptied mailbox, even if all its history is archived. For
   that, a compaction that keeps nothing saves its record beside the mailbox, and later ones renew it.
-  If that file is missing or damaged, numbers go on from the history's.
 - A compaction with nothing to retire doesn't replace the file, even if that holds only an earlier
   record. Two compactions take turns.
 - A parcel that's collected during a compaction is retired by the next one.
@@ -62,8 +62,10 @@ None.
 - A history file is one whose name is spelled as a compaction spells it, with or without `.pending`.
   Any other, such as 1-through-5.mbox, gives no number, and only gets a warning from a lookup.
 - History files are numbered from the highest that's still in the folder.
-- A delivery or a read may list the history folder if the mailbox has an unreadable end, or is empty
-  and has no saved record. It fails if that folder or the saved record is there but can't be read.
+- A command that needs the last number does without the saved record or the history folder if it's
+  denied, a link or the wrong kind of file. But it fails if that's the saved record and the mailbox has
+  no intact message. It also fails if that's the folder, and the mailbox has an unreadable end, or is
+  empty with no intact saved record. Any other error in reading them fails the command.
 - A warning about unreadable text doesn't change the exit code.
 - Symbolic links inside the room aren't followed.
 - A mark has a name only if its whole body is the line `Collected by NAME`, with a name that `--by`

@@ -86,6 +86,21 @@ Text that isn't an intact message, such as half a delivery after a power cut, ge
 stays in the mailbox. Once you've looked at it, `mailroom compact sales --retire-unreadable` moves it
 to the history.
 
+## Numbers
+
+A new message's number is above those that the mailbox, an intact .sales.last and the history files'
+names give, even after a restore from a backup. It skips further ahead after unreadable text. Ten years
+of daily history files add about 3 ms to a delivery. Someone who may not read .sales.last or the
+history folder can still deliver to a mailbox that ends in an intact message, but without that safeguard.
+
+If the mailbox is empty, .sales.last is damaged and no history file gives a number, `deliver` stores
+nothing and exits with 1. To go on, restore the latest .sales.last or put back the newest history file.
+If you have neither, make an empty history file whose name has a number as high as any that was used
+(see `cat .sales.last readers/sales/*/place`), as in this one for 5000:
+
+    mkdir -p history/sales
+    touch history/sales/000001-through-5000.mbox
+
 ## Repairing a mailbox
 
 Never open the mailbox itself in an editor. Run this in the room, and edit the copy that it opens:
@@ -170,8 +185,8 @@ Proved:
   these steps keep each message exactly once, are only tested.
 - **Readers.** If the mailbox's numbers rise, a read picks exactly the messages above the reader's
   place, other than compactions' records, each once and in order. It saves the highest number as the
-  new place, after the output is written and the mailbox is synced. Which places are refused as past
-  the end, or accepted in an empty mailbox, is only tested.
+  new place, after the output is written and the mailbox is synced. Which places are refused as too
+  high is only tested.
 - **Names.** The name that `collect` puts in a mark's body reads back exactly, and a mark without one
   reads back as none. Whatever its body is, a mark's line of the log has no ASCII control character
   but the line break that ends it. Refusing a bad name is only tested.
@@ -181,14 +196,16 @@ Proved:
   check that the mailbox hasn't been replaced. That they search all the right files, merge them by
   number, and find each message exactly once beside a compaction is only tested.
 - **Numbers.** If a mailbox's numbers rise, they still do once a message is appended after a whole
-  line, and a compaction's record has a number as high as any in its snapshot. That they rise across a
-  compaction, even one that empties the mailbox, and that a damaged message's number isn't used again,
-  are only tested.
+  line, and a compaction's record has a number as high as any in its snapshot. A new message's number
+  is also above those that were read from .sales.last and the history files' names. Reading those
+  correctly, and when a delivery does without them, are only tested. So are that numbers rise across a
+  compaction, even one that empties the mailbox, and that a damaged message's number isn't used again.
 
 Tested:
 - The files' bytes, the reports, the lookups and the readers' places, against a plain model on
   generated commands.
 - Numbers and readers' places, on generated commands with torn and damaged messages in between.
+- The same, for each mix of a mailbox, .sales.last and history that are behind, ahead, damaged or denied.
 - The order of a lookup's messages, once damaged ones have been repaired.
 - Deliveries, marks, reads and lookups that overlap a compaction, with a pause at each file operation.
 - An emptying that's overlapped or stopped at each step, and its numbers and readers' places once the

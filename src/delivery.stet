@@ -9,7 +9,7 @@ import ./shelf { Shelf }
 
 pub data NotWaiting { parcel: Parcel }
 
-// Reads only the end of the mailbox, so it's as quick for a long one as for a short one.
+// Of the mailbox it reads only the end, so it's as quick for a long one as for a short one.
 pub fn deliver(box: Mailbox, parcel: Parcel, body: [u8]) -> Header {
   append(box, box.take_turn(), :notice(parcel), body)
 }
@@ -84,12 +84,12 @@ fn append(box: Mailbox, take turn: io.Appender, event: Event, body: [u8]) -> Hea
 
   // It's above what the room's other files show as used, too.
   claim if succeeds {
-    any Mailbox.last_number(asked, _, _) returned used { identical(asked, box) and used < result.number }
+    any Mailbox.last_number(asked, _, _) returned used {
+      identical(asked, box) and used < result.number
+    }
   }
 
-  last = box.last_number(turn.file, turn.size)
-  number = Size.of(last + 1) else fail turn.file.error(:too_large)
-  header = Header { number, sent: Clock.now(), event }
+  header = Header { number: box.next_number(turn.file, turn.size), sent: Clock.now(), event }
   line_break = entries.missing_line_break(turn.file, turn.size)
   turn.add(concat([line_break, message.encode(header, body)]))
   turn.sync()

@@ -205,14 +205,15 @@ test "a delivery to an empty mailbox needs no access to the history" with scenar
   })
 }
 
-test "numbers go on from a restored backup's last, even once it's emptied" with scenarios {
+test "numbers don't go back to a restored backup's last, even once it's emptied" with scenarios {
   with_mailroom(() => {
     run_all(["deliver sales B", "collect sales B"])
     backup = stored()
     empty_mailbox()
     write_file("sales.mbox", backup)
     run_all(["compact sales"])
-    expect stored().is_empty() and next_number() == 3
+    archive_history()
+    expect stored().is_empty() and next_number() == 5
   })
 }
 

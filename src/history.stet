@@ -17,6 +17,9 @@ pub data Staged { draft: io.File, pending: io.File, path: Text }
 // A file in the folder. Its `run` counts from 1, and that run saw messages up to number `through`.
 data Batch { run: Size, through: Size }
 
+// The highest message numbers in the files' names, or 0. An uncommitted run hasn't swapped.
+pub data LastNumbers { committed: Size = 0, uncommitted: Size = 0 }
+
 pub const pending_suffix = ".pending"
 
 fn folder_path(box: Mailbox) -> Text { "history/{box.department}" }
@@ -52,15 +55,32 @@ pub fn list_paths(box: Mailbox) -> List<Text> {
   names.map(name => "{folder}/{name}")
 }
 
-// The highest message number that any committed run has seen, or 0 if there has been none.
-pub fn last_number(box: Mailbox) -> Size {
-  folder = box.room.subfolder(folder_path(box)) catch io.Error { reason: :missing, .. } { return 0 }
-  var names = folder.list_names()
-  if not box.room.exists(draft_path(box)) {
-    names = names.map(name => Text(name.trim_suffix(pending_suffix)))
+pub fn last_numbers(box: Mailbox) -> LastNumbers {
+  // No history file that it lists has a higher number.
+  claim if succeeds {
+    every io.Folder.list_names(_, _) returned names {
+      every name in names {
+        (parse_batch(name)?.through else 0) <= result.committed
+          and (parse_pending(name)?.through else 0) <= max(result.committed, result.uncommitted)
+      }
+    }
   }
 
-  batches(names).map(batch => batch.through).max() else 0
+  names = box.room.list_names(folder_path(box)) catch io.Error { reason: :missing, .. } {
+    return LastNumbers {}
+  }
+
+  var published: Size = 0, pending: Size = 0
+  for name in names {
+    published = max(published, parse_batch(name)?.through else 0)
+    pending = max(pending, parse_pending(name)?.through else 0)
+  }
+
+  if pending > 0 and box.room.exists(draft_path(box)) {
+    LastNumbers { committed: published, uncommitted: pending }
+  } else {
+    LastNumbers { committed: max(published, pending) }
+  }
 }
 
 // Waits for any other compactor, and settles what an interrupted one left.

@@ -5,7 +5,7 @@
 import crc
 import io
 import ./entries { Scan, are_at_most, is_boundary, numbers_rise }
-import ./history
+import ./history { LastNumbers }
 import ./message
 import ./pieces { reads_as }
 import ./shelf { Shelf }
@@ -26,6 +26,8 @@ pub data Snapshot { file: io.File, size: Size }
 
 // What a pass over a whole snapshot found, and a checksum of the bytes that it read.
 pub data Survey { shelf: Shelf, tally: Tally = Tally {}, checksum: u32 = 0 }
+
+pub data DamagedRecord { path: Text }
 
 fn is_name(text: Str) -> Bool {
   not text.is_empty()
@@ -81,8 +83,9 @@ pub spec fn holds_no_file_lock() -> Bool {
   after io.File.lock(file, _, _) returned _ { io.File.unlock(file) returned _ }
 }
 
-// The highest number that a reader may have seen in the file's first `size` bytes. Unreadable text
-// at their end may once have been messages, so it counts too.
+// The highest number that may have been used, going by the file's first `size` bytes, the saved
+// record and the history's names. Any of them may be behind, after an edit or a restore. Unreadable
+// text at the file's end may once have been messages, so it counts too.
 pub fn Mailbox.last_number(self, file: io.File, size: Size) -> Size {
   claim never uses files except [files.read]
   claim every contents: List<u8> {
@@ -94,21 +97,50 @@ pub fn Mailbox.last_number(self, file: io.File, size: Size) -> Size {
   // It always asks the saved record and the history too, and is no lower than what they answer.
   claim if succeeds {
     Mailbox.saved_number(self) called
-      and history.last_number(self) called
+      and history.last_numbers(self) called
       and (every Mailbox.saved_number(_) returned saved { (saved else 0) <= result })
-      and every history.last_number(_) returned named { named <= result }
+      and every history.last_numbers(_) returned named {
+        named.committed <= result and named.uncommitted <= result
+      }
   }
 
   last = entries.find_last(file, size)
-  if last is some(found) and found.end == size { return found.header.number }
+  unreadable_bytes = size - (last?.end else 0)
 
-  latest = last?.header.number else @saved_number()
-  if size == 0 and latest is some(number) { return number }
+  // Not everyone who delivers may read those two, so it does without one that's only a safeguard.
+  saved = @saved_number() catch e {
+    if last is none or not is_out_of_reach(e) { fail e }
+    none
+  }
 
-  // The text may also have been a compaction's record, which stood for all the retired numbers.
-  known = max(latest else 0, history.last_number(self))
-  hidden = numbers_hidden_in(size - (last?.end else 0))
-  Size.of(known + hidden) else fail file.error(:too_large)
+  // Unreadable text may have been a compaction's record, which stood for all the retired numbers.
+  needs_history = unreadable_bytes > 0 or (last is none and saved is none)
+  named = history.last_numbers(self) catch e {
+    if needs_history or not is_out_of_reach(e) { fail e }
+    LastNumbers {}
+  }
+
+  known = max(max(last?.header.number else 0, saved else 0), named.committed)
+  skipped_to = Size.of(known + numbers_hidden_in(unreadable_bytes)) else fail file.error(:too_large)
+
+  // Nothing skips ahead from an uncommitted run's number, since its file is going to be discarded.
+  // If that message were then damaged, its number would no longer be covered.
+  max(skipped_to, named.uncommitted)
+}
+
+// Fails if the mailbox is empty, and all that's left of its numbers is a damaged record.
+pub fn Mailbox.next_number(self, file: io.File, size: Size) -> Size {
+  last = @last_number(file, size)
+  if last == 0 and @room.exists(@record_path()) and @saved_number() is none {
+    fail DamagedRecord { path: @record_path() }
+  }
+
+  Size.of(last + 1) else fail file.error(:too_large)
+}
+
+// Unlike a failing disk, these would stop every later command too.
+fn is_out_of_reach(failure: io.Error) -> Bool {
+  failure.reason is :denied | :link | :is_folder | :not_folder | :not_file
 }
 
 // Returns none if the saved record is missing or damaged.

@@ -140,6 +140,10 @@ pub fn main() -> u8 {
         exit_failed,
         "mailroom: {e.path} isn't a place in this mailbox; remove it to read from the start",
       )
+      mailbox.DamagedRecord(e) => io.report(
+        exit_failed,
+        "mailroom: {e.path} is damaged, and nothing else gives the last number that was used",
+      )
       permissions.NotKept(e) => io.report(exit_failed, "mailroom: {e}")
       io.Error(e) if e.reason is :busy => io.report(exit_try_again, "mailroom: {e}")
       io.Error(e) => io.report(exit_failed, "mailroom: {e}")

@@ -1,7 +1,9 @@
 // A new message's number, when the mailbox, the saved record and the history don't agree.
 import server/scenarios { CommandResult, main_host, run_command, write_file }
 import ./message { Event, Header }
-import ./scene { archive_history, numbers_in, output_of, run_all, stored, unread, with_mailroom }
+import ./scene {
+  append_raw, archive_history, numbers_in, output_of, run_all, stored, unread, with_mailroom,
+}
 
 const crate_notice = """
   From mailroom Wed Jan  6 09:00:00 2027
@@ -154,5 +156,29 @@ test "whatever the room's files show as used, the next number and a reader go on
     expect run_command("read sales bo").stderr.contains("isn't a place in this mailbox")
     expect numbers_in(output_of("deliver sales B")) == [last + 1]
     expect unread("ann") == [last + 1]
+  })
+}
+
+test "a number that's given after a killed run isn't used again if it's damaged" with scenarios {
+  with_mailroom(() => {
+    make_room(:intact, :missing, :missing)
+    append_raw("torn\n".repeat(300))
+    write_file("history/sales/000001-through-40.mbox.pending", "")
+    write_file(".sales.draft", "")
+    expect numbers_in(output_of("deliver sales B")) == [41]
+    run_all(["read sales ann", "compact sales"])
+    write_file("sales.mbox", stored().replace("Parcel B", "Parcel ?"))
+    run_all(["deliver sales C"])
+    expect output_of("read sales ann").contains("Parcel C")
+  })
+}
+
+test "an intact mailbox needs neither of the other two to be the right kind of file"
+    with scenarios {
+  path = each("history", "history/sales", ".sales.last", ".sales.last/inside")
+  with_mailroom(() => {
+    run_all(["deliver sales A"])
+    write_file(path, "")
+    expect numbers_in(output_of("deliver sales B")) == [2]
   })
 }

@@ -8,7 +8,7 @@ import ./entries { Scan, are_above, are_at_most, header_at, is_boundary, message
 import ./mailbox { Mailbox, Name, Snapshot }
 import ./message { Message }
 
-// The place isn't a number, or the mailbox ends before it, as after a restore from a backup.
+// The place isn't a number, or is above the last that's known to have been used.
 pub data LostPlace { path: Text }
 
 // A reader's new place, and how many unreadable bytes were on the way to it.
@@ -44,8 +44,12 @@ pub fn print_unread(box: Mailbox, reader: Name) -> Size {
   }
 
   claim if succeeds {
-    any show_after(_, place, _) returned some(progress) {
-      progress.reached == place or io.Folder.save(durable: true) returned _
+    any show_after(_, place, _) returned outcome {
+      if outcome is some(progress) {
+        progress.reached == place or io.Folder.save(durable: true) returned _
+      } else {
+        any Mailbox.last_number(_, _, _) returned used { place <= used }
+      }
     }
   }
 
@@ -56,7 +60,7 @@ pub fn print_unread(box: Mailbox, reader: Name) -> Size {
 
   var shown: Progress? = none
   io.with_stdout(add => shown = show_after(snapshot, place, add))
-  progress = shown else fail lost_place(folder)
+  progress = shown else Progress { reached: place }
 
   if progress.reached != place {
     // A deliverer may have been killed before its sync. If a power cut then took its message, the
@@ -64,7 +68,7 @@ pub fn print_unread(box: Mailbox, reader: Name) -> Size {
     snapshot.file.sync()
     box.room.sync()
     folder.save(place_file, "{progress.reached}\n")
-  } else if progress.unreadable_bytes > 0 or (snapshot.size == 0 and place > 0) {
+  } else if shown is none or progress.unreadable_bytes > 0 or (snapshot.size == 0 and place > 0) {
     // No message vouches for the place, and the next one has to come after it.
     if place > box.last_number(snapshot.file, snapshot.size) { fail lost_place(folder) }
   }
@@ -96,7 +100,7 @@ fn show_after(snapshot: Snapshot, place: Size, add: fn([u8]) fails io.Error) -> 
     }
   }
 
-  // It refuses only a place that's above every number.
+  // It returns none only for a place that's above every number.
   claim every contents: List<u8> {
     if succeeds and result is none and snapshot.holds(contents) and numbers_rise(contents) {
       are_at_most(contents, place - 1)

@@ -58,6 +58,12 @@ def ten_years_need_few_open_files():
     ]
 
 
+def numbers_go_on_from_ten_years():
+    Path("stores.mbox").write_text(message(1, DAYS[0], "notice B"))
+    assert numbers_in(run("deliver", "stores", "B")) == [2 * len(DAYS) + 1]
+    Path("stores.mbox").write_text("")
+
+
 def unread_output_holds_nobody_up(*lookup):
     expected = run(*lookup)
     with subprocess.Popen([PROGRAM, *lookup], stdout=subprocess.PIPE, text=True) as paged:
@@ -109,6 +115,7 @@ def name_has_to_be_utf8():
 
 write_ten_years()
 ten_years_need_few_open_files()
+numbers_go_on_from_ten_years()
 unread_output_holds_nobody_up("trace", "stores", "A")
 unread_output_holds_nobody_up("log", "stores")
 lookups_are_right_beside_killed_compactions()
