@@ -182,3 +182,19 @@ test "an intact mailbox needs neither of the other two to be the right kind of f
     expect numbers_in(output_of("deliver sales B")) == [2]
   })
 }
+
+// With the history archived, a message can get a lower number than a damaged record before it had.
+test "numbers go on from the highest, if a repair has left them out of order" with scenarios {
+  with_mailroom(() => {
+    write_file("sales.mbox", crate_notice + record_of_43.replace("Finished", "Fxnished"))
+    expect numbers_in(output_of("deliver sales A")) == [8]
+
+    // Only a compaction looks further back than a long message.
+    is_far_back = each(false, true)
+    if is_far_back { _ = output_of("deliver sales B", "x".repeat(100_000)) }
+    run_all(["collect sales A"])
+    write_file("sales.mbox", stored().replace("Fxnished", "Finished"))
+    if is_far_back { run_all(["compact sales"]) }
+    expect numbers_in(output_of("deliver sales C")) == [44]
+  })
+}
