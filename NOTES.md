@@ -1,7 +1,9 @@
 # Notes
 
 ## Open questions
-None.
+- Should a delivery read the whole mailbox for its highest number? That would take seconds on a long
+  one, so I assumed not. It reads the last message and the last 8 KiB. So rule 14 can miss a number
+  that a repair has left out of order further back, until a compaction next retires something.
 
 ## Rules that always hold
 1. A notice or a mark that was acknowledged is never lost, even if it came during a compaction.

@@ -118,7 +118,8 @@ Never open the mailbox itself in an editor. Run this in the room, and edit the c
 Save as often as you like. Other commands wait until the editor exits, and then use the repaired
 mailbox, which has the old one's group and permissions. You have to be root or in that group, and
 unless you're root, the file becomes yours. If a step fails before the `mv`, or the editor does (`:cq`
-in Vim), the mailbox stays as it was. Keep the messages in their order.
+in Vim), the mailbox stays as it was. Keep the messages in their order, since a delivery looks for the
+highest number only in the last message and the last 8 KiB.
 
 ## Archiving the history
 

@@ -178,7 +178,7 @@ fn rewrite(box: Mailbox, folder: History, snapshot: Snapshot, plan: Plan) -> Rep
     }
   }
 
-  through = box.last_number(snapshot.file, snapshot.size)
+  through = max(box.last_number(snapshot.file, snapshot.size), plan.survey.highest)
   staged = folder.stage(box, through)
   permissions.give(staged.draft, snapshot.file)  // If it can't, there's no point in copying.
   (kept, retired) = copying.sort_into(staged, snapshot, plan)

@@ -184,15 +184,30 @@ fn find_last_in_window(file: io.File, from: Size, end: Size, highest: Int) -> Fo
       }
     }
 
-    // A window may open just after the '>' of a message that's quoted in another's body.
-    starts_a_line = entry.at == 0 or entry.at > from
-    if starts_a_line and entry.header() is some(header) and header.number <= highest {
+    if entry.surely_starts_a_line(from)
+        and entry.header() is some(header)
+        and header.number <= highest {
       last = Found { header, at: entry.at, end: entry.end }
     }
   }
 
   last
 }
+
+// The highest number among the messages that start close to `end`, or 0. It's the last one's unless
+// a repair has left them out of order.
+pub fn highest_near(file: io.File, end: Size) -> Size {
+  from = max(end - first_window_bytes, 0)
+  var highest: Size = 0, scan = Scan(file, from, end)
+  while scan.next() is some(entry) {
+    if entry.surely_starts_a_line(from) { highest = max(highest, entry.header()?.number else 0) }
+  }
+
+  highest
+}
+
+// A window may open just after the '>' of a message that's quoted in another's body.
+fn Entry.surely_starts_a_line(self, window_at: Size) -> Bool { @at == 0 or @at > window_at }
 
 spec fn is_last(last: Found?, contents: [u8], start: Int, end: Int, highest: Int) -> Bool {
   found = last else return are_above(contents, start, end, highest)

@@ -82,3 +82,10 @@ test "find_last isn't fooled by a quoted message at the edge of its window" {
   expect contents.last_items(first_window_bytes).starts_with(forged)
   expect find_last(file_of(contents), contents.size)?.header.number == 1
 }
+
+test "highest_near isn't fooled by a quoted message at the edge of its window" {
+  forged = notice(99, "")
+  contents = notice(1, concat([forged, "x".repeat(first_window_bytes - forged.size - 2)]))
+  expect contents.last_items(first_window_bytes).starts_with(forged)
+  expect highest_near(file_of(contents), contents.size) == 0
+}

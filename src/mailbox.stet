@@ -25,7 +25,7 @@ pub data Mailbox { room: io.Folder, department: Department, wait: Duration }
 pub data Snapshot { file: io.File, size: Size }
 
 // What a pass over a whole snapshot found, and a checksum of the bytes that it read.
-pub data Survey { shelf: Shelf, tally: Tally = Tally {}, checksum: u32 = 0 }
+pub data Survey { shelf: Shelf, tally: Tally = Tally {}, highest: Size = 0, checksum: u32 = 0 }
 
 pub data DamagedRecord { path: Text }
 
@@ -120,7 +120,8 @@ pub fn Mailbox.last_number(self, file: io.File, size: Size) -> Size {
     LastNumbers {}
   }
 
-  known = max(max(last?.header.number else 0, saved else 0), named.committed)
+  own = max(last?.header.number else 0, entries.highest_near(file, size))
+  known = max(own, max(saved else 0, named.committed))
   skipped_to = Size.of(known + numbers_hidden_in(unreadable_bytes)) else fail file.error(:too_large)
 
   // Nothing skips ahead from an uncommitted run's number, since its file is going to be discarded.
@@ -185,7 +186,10 @@ pub fn Snapshot.survey(self) -> Survey {
 
     survey.checksum = crc.crc32c(survey.checksum, scan.bytes())
     survey.tally.count(entry)
-    if entry.header() is some(header) { survey.shelf.record(entry.at, header.event, header.sent) }
+    if entry.header() is some(header) {
+      survey.shelf.record(entry.at, header.event, header.sent)
+      survey.highest = max(survey.highest, header.number)
+    }
   }
 
   survey
