@@ -91,7 +91,8 @@ to the history.
 A new message's number is above those that the mailbox, an intact .sales.last and the history files'
 names give, even after a restore from a backup. It skips further ahead after unreadable text. Ten years
 of daily history files add about 3 ms to a delivery. Someone who may not read .sales.last or the
-history folder can still deliver to a mailbox that ends in an intact message, but without that safeguard.
+history folder can still deliver to a mailbox that ends in an intact message. Their numbers then go by
+what they can read.
 
 If the mailbox is empty, .sales.last is damaged and no history file gives a number, `deliver` stores
 nothing and exits with 1. To go on, restore the latest .sales.last or put back the newest history file.
@@ -115,11 +116,14 @@ Never open the mailbox itself in an editor. Run this in the room, and edit the c
       mv .sales.edit sales.mbox
       sync .'
 
-Save as often as you like. Other commands wait until the editor exits, and then use the repaired
-mailbox, which has the old one's group and permissions. You have to be root or in that group, and
-unless you're root, the file becomes yours. If a step fails before the `mv`, or the editor does (`:cq`
-in Vim), the mailbox stays as it was. Keep the messages in their order, since a delivery looks for the
-highest number only in the last message and the last 8 KiB.
+Save as often as you like. Other commands wait until the editor exits. Those that write then reach the
+repaired mailbox, which has the old one's group and permissions, and a `list` or a `read` that was
+waiting still shows the old one. If a step before the `mv` fails, or the editor does (`:cq` in Vim),
+the mailbox stays as it was.
+- Run it as root or as a member of the mailbox's group. A member becomes the file's owner, so if its
+  owner isn't a member, run it as root.
+- Keep the messages in their order. A delivery looks for the highest number only in the last message
+  and the last 8 KiB.
 
 ## Archiving the history
 
@@ -138,6 +142,33 @@ It takes turns with compactions, and deliveries go on. **Never remove a compacti
 as `rm history/sales/*` would. If that happens before the run has the lock for its swap, it fails and
 leaves the mailbox as it was. From then on, or if the run was killed after its swap, the file is the
 only copy of what was retired, and nothing warns that it's gone.
+
+## Limits
+
+- **Numbers that no file shows any more are used again,** and readers who had passed them miss those
+  notices. That can follow deleting a mailbox's last message, even a damaged one, restoring a backup
+  that lacks messages since the last compaction, or an empty mailbox losing both .sales.last and its
+  history. Remove the readers' places afterward, or raise the number as Numbers shows.
+- **A reader isn't shown a notice that's repaired after they've read past it.** `list` and `trace` show
+  it, and removing their place shows them the whole mailbox again.
+- **`read` moves the place once its output is written,** even into a pipe that's never read, as with
+  `| head -1`. Send it to a file, or remove the place to see the messages again.
+- **`--retire-unreadable` retires the damaged notice of a waiting parcel,** and may then empty the
+  mailbox. A mail program damages a notice just by adding `Status: RO`. So repair such text first.
+- **A damaged line break at a message's end hides the next message too,** which then counts as
+  unreadable text. Put the line break back, by the repair above.
+- **Missing history looks like no history.** If a file is archived, or cut between two messages, `log`
+  and `trace` leave its messages out with no warning. Put it back, or restore it.
+- **An archived `.pending` file may be the only copy or a duplicate,** and its name doesn't say which.
+  Archiving as above never takes one. If you have one, put it back only if `trace` lacks its messages,
+  and without that ending. A duplicate doubles lines in `log`, as a restored mailbox does.
+- **A copy of a room without its dot files can double messages,** and lacks .sales.last. Copy with
+  `cp -a room/. copy`, and not `room/*`.
+- **Another program's append is lost** if it opened the mailbox before a swap, even if it takes the
+  lock. Have it call `mailroom deliver`.
+- **On a file system that lacks `RENAME_NOREPLACE`, a killed compaction can stop all later ones,** which
+  say that a history file "already exists". Nothing is lost. If `ls -i` shows that this file and its
+  `.pending` name are the same file, remove the `.pending` name. That's the one time to remove it.
 
 ## What's proved, and what's tested
 
@@ -225,4 +256,5 @@ Tested:
   runs as a second user.
 
 Checked at run time: each message's checksum, that a compaction's two passes read bytes with the same
-checksum, and that nothing else has replaced the mailbox just before the swap.
+checksum, and just before the swap, that nothing else has replaced the mailbox, that the history file
+is still there, and that the new files have the mailbox's group and mode.
