@@ -1,10 +1,5 @@
 # Notes
 
-## Open questions
-- Should a delivery read the whole mailbox for its highest number? That would take seconds on a long
-  one, so I assumed not. It reads the last message and the last 8 KiB. So rule 14 can miss a number
-  that a repair has left out of order further back, until a compaction next retires something.
-
 ## Rules that always hold
 1. A notice or a mark that was acknowledged is never lost, even if it came during a compaction.
 2. An uncollected parcel's notice and reminders stay in the mailbox, byte for byte and in order.
@@ -20,7 +15,8 @@
 11. A mailbox with a waiting parcel is never emptied.
 12. An acknowledged message is never lost by repairing or archiving as README.md says.
 13. A compaction never changes the mailbox's group or mode, or a file that isn't its own.
-14. No number that the room's readable files still show as used is given to a new message.
+14. A new message's number is above those of the mailbox's last message, the messages in its last
+    8 KiB, an intact saved record and the history's names, as far as its sender may read them.
 
 ## Other rules
 - A mailbox is an mbox file (mboxrd). No other program appends to it, and any other text that's

@@ -122,8 +122,7 @@ waiting still shows the old one. If a step before the `mv` fails, or the editor 
 the mailbox stays as it was.
 - Run it as root or as a member of the mailbox's group. A member becomes the file's owner, so if its
   owner isn't a member, run it as root.
-- Keep the messages in their order. A delivery looks for the highest number only in the last message
-  and the last 8 KiB.
+- Keep the messages in their order.
 
 ## Archiving the history
 
@@ -149,6 +148,9 @@ only copy of what was retired, and nothing warns that it's gone.
   notices. That can follow deleting a mailbox's last message, even a damaged one, restoring a backup
   that lacks messages since the last compaction, or an empty mailbox losing both .sales.last and its
   history. Remove the readers' places afterward, or raise the number as Numbers shows.
+- **A delivery reads only the mailbox's last message and its last 8 KiB.** If a repair leaves a higher
+  number further back, and no other file shows it, it's missed until a compaction next retires
+  something. Keep the messages in order as you repair, or raise the number as Numbers shows.
 - **A reader isn't shown a notice that's repaired after they've read past it.** `list` and `trace` show
   it, and removing their place shows them the whole mailbox again.
 - **`read` moves the place once its output is written,** even into a pipe that's never read, as with
