@@ -1,23 +1,18 @@
 import server/scenarios { check_all_or_nothing, read_file, run_command, write_file }
 import ./scene {
-  append_raw, history_paths, output_of, run_all, stored, subjects, unread, with_mailroom,
-}
-
-fn fill_mailbox() {
-  run_all([
-    "deliver sales A", "deliver sales B", "remind sales A", "remind sales B", "collect sales A",
-  ])
+  append_raw, edit_file, fill_mailbox, history_paths, output_of, run_all, stored, subjects, unread,
+  with_mailroom,
 }
 
 fn damage_records() {
   for path in ["sales.mbox", ".sales.last"] {
-    if read_file(path) is some(text) { write_file(path, text.replace("compacted", "damaged")) }
+    if read_file(path) is not none { edit_file(path, "compacted", "damaged") }
   }
 }
 
 test "a collected parcel moves to the history, and the run says so" with scenarios {
   with_mailroom(() => {
-    fill_mailbox()
+    fill_mailbox(has_reminders: true)
     size_before = stored().size
     report = output_of("compact sales")
     retired_size = stored("history/sales/000001-through-5.mbox").size
@@ -35,7 +30,7 @@ test "a collected parcel moves to the history, and the run says so" with scenari
 
 test "with nothing to retire, the mailbox is left alone" with scenarios {
   with_mailroom(() => {
-    fill_mailbox()
+    fill_mailbox(has_reminders: true)
     run_all(["compact sales"])
     before = stored()
     expect output_of("compact sales")
@@ -57,7 +52,7 @@ test "numbers and readers' places outlast a mailbox that's emptied" with scenari
 
 test "numbers don't go back if a compaction's record is damaged" with scenarios {
   with_mailroom(() => {
-    fill_mailbox()
+    fill_mailbox(has_reminders: true)
     run_all(["collect sales B", "read sales ann", "compact sales"])
     damage_records()
     write_file("sales.mbox", each("", "damaged"))
@@ -68,7 +63,7 @@ test "numbers don't go back if a compaction's record is damaged" with scenarios 
 
 test "numbers don't go back if the record of an interrupted compaction is damaged" with scenarios {
   with_mailroom(() => {
-    fill_mailbox()
+    fill_mailbox(has_reminders: true)
     run_all(["collect sales B", "read sales ann"])
     _ = simulate(() => run_command("compact sales"))
     damage_records()
@@ -79,7 +74,7 @@ test "numbers don't go back if the record of an interrupted compaction is damage
 
 test "unreadable text is kept, and reported" with scenarios {
   with_mailroom(() => {
-    fill_mailbox()
+    fill_mailbox(has_reminders: true)
     append_raw("half a li")
     expect run_command("compact sales").stderr.contains("aren't an intact message: 9")
     expect stored().contains("half a li\nFrom ")
@@ -99,7 +94,7 @@ test "unreadable text moves to the history on request" with scenarios {
 
 test "whatever fails, a compaction is finished or undone" with scenarios {
   with_mailroom(() => {
-    fill_mailbox()
+    fill_mailbox(has_reminders: true)
     if each(true, false) { run_all(["collect sales B"]) }  // Then it empties the mailbox.
     check_all_or_nothing("compact sales", reads: ["list sales", "log sales"])
   })
@@ -113,7 +108,7 @@ test "a number that can't be raised is an error, and changes nothing" with scena
     ("000001-through-{largest - 1}.mbox", "torn", "deliver sales C"),
   )
   with_mailroom(() => {
-    fill_mailbox()
+    fill_mailbox(has_reminders: true)
     append_raw(ending)
     write_file("history/sales/{name}", "")
     before = stored()
@@ -123,7 +118,7 @@ test "a number that can't be raised is an error, and changes nothing" with scena
 
 test "someone else's pending file is left alone, and doesn't stop a compaction" with scenarios {
   with_mailroom(() => {
-    fill_mailbox()
+    fill_mailbox(has_reminders: true)
     write_file("history/sales/claims.pending", "mine")
     is_name_taken = each(false, true)
     if is_name_taken { write_file("history/sales/claims", "mine too") }
@@ -160,7 +155,7 @@ test "whatever else is in the history folder, a compaction works as it would wit
     with scenarios {
   names = stray_names(each(99, 1 << 56))
   with_mailroom(() => {
-    fill_mailbox()
+    fill_mailbox(has_reminders: true)
     append_raw(each("", "torn"))
     write_file("legal.mbox", stored())
     for name in names { write_file("history/sales/{name}", name) }

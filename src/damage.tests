@@ -2,7 +2,8 @@
 // command at a time, and not what a damaged message used to be.
 import server/scenarios { run_command, write_file }
 import ./scene {
-  append_raw, history_paths, numbers_in, output_of, run_all, stored, unread, with_mailroom,
+  append_raw, edit_file, history_paths, numbers_in, output_of, run_all, stored, unread,
+  with_mailroom,
 }
 
 type Label = a | b
@@ -89,7 +90,7 @@ test "once all damage is repaired, lookups show every message in order" (steps: 
     check(opening + steps)
     var headers = List<List<Text>>()
     for path in history_paths() + ["sales.mbox"] {
-      write_file(path, stored(path).replace("date:", "Date:"))
+      edit_file(path, "date:", "Date:")
       for line in stored(path).utf8_lossy().lines() {
         if line.starts_with("X-Mailroom: ") { headers.push(line.words().map(word => Text(word))) }
       }

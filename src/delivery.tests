@@ -1,6 +1,6 @@
 import tasks
 import server/scenarios { CommandResult, power_loss, run_command, write_file }
-import ./scene { append_raw, output_of, run_all, stored, subjects, with_mailroom }
+import ./scene { append_raw, edit_file, output_of, run_all, stored, subjects, with_mailroom }
 
 test "notices are numbered in each department" with scenarios {
   with_mailroom(() => {
@@ -32,7 +32,7 @@ test "a notice starts on a new line after one that was cut short" with scenarios
 test "the numbers of damaged messages aren't used again" with scenarios {
   with_mailroom(() => {
     for parcel in ["A", "B"] { _ = output_of("deliver sales {parcel}") }
-    write_file("sales.mbox", stored().replace("arrived", "ARRIVED"))
+    edit_file("sales.mbox", "arrived", "ARRIVED")
     expect output_of("deliver sales C") == "#6 Parcel C has arrived\n"
   })
 }

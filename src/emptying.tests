@@ -2,7 +2,9 @@
 import server/scenarios {
   CommandResult, main_host, read_file, remove_file, run_command, write_file,
 }
-import ./scene { append_raw, archive_history, output_of, run_all, stored, unread, with_mailroom }
+import ./scene {
+  append_raw, archive_history, edit_file, output_of, run_all, stored, unread, with_mailroom,
+}
 
 const first_batch = "history/sales/000001-through-2.mbox"
 const nothing = "0 notices, 0 reminders, 0 marks (0 bytes)"
@@ -167,7 +169,7 @@ test "the number of an empty mailbox's first message isn't reused if it's damage
     for _ in 0..3 { empty_mailbox() }
     archive_history()
     expect next_number() == 7
-    write_file("sales.mbox", stored().replace("arrived", "ARRIVED"))
+    edit_file("sales.mbox", "arrived", "ARRIVED")
     expect next_number() == 10
   })
 }
@@ -178,7 +180,7 @@ test "numbers go on from the history if the saved record is missing or damaged" 
     if each(true, false) {
       remove_file(".sales.last")
     } else {
-      write_file(".sales.last", stored(".sales.last").replace(" 2 2027", " 1 2027"))
+      edit_file(".sales.last", " 2 2027", " 1 2027")
     }
 
     expect next_number() == 3

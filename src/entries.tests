@@ -12,7 +12,7 @@ fn file_of(contents: [u8]) -> io.File {
 }
 
 // Returns the intact messages' numbers, and checks that the entries add up to the file.
-fn numbers_in(contents: [u8]) -> List<Size> {
+fn scanned_numbers(contents: [u8]) -> List<Size> {
   file = file_of(contents)
   var numbers = List<Size>(), joined = List<u8>(), scan = Scan(file, 0, contents.size)
   while scan.next() is some(entry) {
@@ -39,14 +39,14 @@ fn BodyPart.bytes(self) -> List<u8> {
 
 test "no body splits its notice" (parts: List<BodyPart>) {
   body = parts.flat_map(part => part.bytes())
-  expect numbers_in(notice(1, body) + notice(2, body)) == [1, 2]
+  expect scanned_numbers(notice(1, body) + notice(2, body)) == [1, 2]
 }
 
 test "a delivery that was cut short doesn't harm its neighbors" {
   torn = notice(2, "lost\n")
   for size in 0..torn.size - 1 {
-    expect numbers_in(concat([notice(1, "a"), torn[..size]])) == [1]
-    expect numbers_in(concat([notice(1, "a"), torn[..size], "\n", notice(3, "c")])) == [1, 3]
+    expect scanned_numbers(concat([notice(1, "a"), torn[..size]])) == [1]
+    expect scanned_numbers(concat([notice(1, "a"), torn[..size], "\n", notice(3, "c")])) == [1, 3]
   }
 }
 
@@ -55,7 +55,7 @@ test "a separator is found where it spans two reads" {
   for power in 12..=18 {
     for short_by in 0..16 {
       body = List.filled((1 << power) - overhead - short_by, u8('x'))
-      expect numbers_in(notice(1, body) + notice(2, "")) == [1, 2]
+      expect scanned_numbers(notice(1, body) + notice(2, "")) == [1, 2]
     }
   }
 }

@@ -1,8 +1,9 @@
 import file_details
-import time
 import server/scenarios { CommandResult, main_host, remove_file, run_command, write_file }
-import ./message { Event, Header }
-import ./scene { append_raw, numbers_in, output_of, run_all, stored, with_mailroom }
+import ./scene {
+  append_raw, by_hand, each_lookup, edit_file, encoded, numbers_in, output_of, run_all, stored,
+  with_mailroom,
+}
 
 const first_batch = "history/sales/000001-through-5.mbox"
 
@@ -25,20 +26,16 @@ const second_line = "P-18 since 2027-01-04T10:00:00Z, 0 reminders, collected 202
 
 type Compaction = finished | killed_before_swap | killed_after_swap
 
-fn encoded(number: Size, sent: Str, event: Event, body: Str) -> List<u8> {
-  message.encode(Header { number, sent: time.parse(sent) else panic("bad time"), event }, body)
-}
-
-fn fill_room(compaction: Compaction = :finished) {
-  notice = encoded(1, "2027-01-04T09:00:00Z", :notice("P-17"), "From Acme Ltd\n")
-  tube = encoded(2, "2027-01-04T10:00:00Z", :notice("P-18"), "A long tube\n")
-  reminder = encoded(3, "2027-01-05T09:00:00Z", :reminder("P-17"), "Please fetch it\n")
-  neighbor = encoded(4, "2027-01-05T11:00:00Z", :notice("P-170"), "Next to P-17 and P-1\n")
-  mark = encoded(5, "2027-01-05T23:59:59.900Z", :collected("P-17"), "Collected by front desk\n")
+fn write_sample_room(compaction: Compaction = :finished) {
+  notice = encoded(1, :notice("P-17"), "2027-01-04T09:00:00Z", "From Acme Ltd\n")
+  tube = encoded(2, :notice("P-18"), "2027-01-04T10:00:00Z", "A long tube\n")
+  reminder = encoded(3, :reminder("P-17"), "2027-01-05T09:00:00Z", "Please fetch it\n")
+  neighbor = encoded(4, :notice("P-170"), "2027-01-05T11:00:00Z", "Next to P-17 and P-1\n")
+  mark = encoded(5, :collected("P-17"), "2027-01-05T23:59:59.900Z", "Collected by front desk\n")
   moved = "Finished messages were moved to {first_batch}\n"
-  draft = tube + neighbor + encoded(5, "2027-01-05T23:59:59.950Z", :compacted, moved)
-  later = encoded(6, "2027-01-06T00:00:00Z", :collected("P-18"), "")
-    + encoded(7, "2027-01-07T08:30:00Z", :notice("P-17"), "A new box\n")
+  draft = tube + neighbor + encoded(5, :compacted, "2027-01-05T23:59:59.950Z", moved)
+  later = encoded(6, :collected("P-18"), "2027-01-06T00:00:00Z", "")
+    + encoded(7, :notice("P-17"), "2027-01-07T08:30:00Z", "A new box\n")
 
   suffix = if compaction is :finished { "" } else { ".pending" }
   write_file(first_batch + suffix, notice + reminder + mark)
@@ -52,13 +49,9 @@ fn fill_room(compaction: Compaction = :finished) {
   }
 }
 
-fn edit_file(path: Str, from: Str, to: Str) { write_file(path, stored(path).replace(from, to)) }
-
-fn each_lookup() -> Str { each("trace sales P-17", "log sales") }
-
 test "a trace shows every parcel with exactly that label" with scenarios {
   with_mailroom(() => {
-    fill_room(each(:finished, :killed_before_swap))
+    write_sample_room(each(:finished, :killed_before_swap))
     expect run_command("trace sales P-17")
       == CommandResult { stdout: "{first_parcel}{second_parcel}P-17 is waiting\n" }
   })
@@ -66,7 +59,7 @@ test "a trace shows every parcel with exactly that label" with scenarios {
 
 test "a trace finds what a killed compaction hadn't published" with scenarios {
   with_mailroom(() => {
-    fill_room(:killed_after_swap)
+    write_sample_room(:killed_after_swap)
     expect run_command("trace sales P-17")
       == CommandResult { stdout: "{first_parcel}P-17 isn't waiting\n" }
   })
@@ -75,7 +68,7 @@ test "a trace finds what a killed compaction hadn't published" with scenarios {
 test "a label that no message has is told apart from a collected one" with scenarios {
   label = each("P-1", "p-17", "a=\"b\"")
   with_mailroom(() => {
-    fill_room()
+    write_sample_room()
     expect run_command("trace sales '{label}'")
       == CommandResult { exit_code: 3, stderr: "mailroom: no record of parcel {label}\n" }
   })
@@ -118,9 +111,9 @@ test "archived files count again once they're back, though runs started again" w
 }
 
 test "a lookup warns once of each stray file and each damaged one, and goes on" with scenarios {
-  lookup = each_lookup()
+  lookup = each_lookup("P-17")
   with_mailroom(() => {
-    fill_room()
+    write_sample_room()
     stdout = output_of(lookup)
     write_file("{first_batch}.gz", stored(first_batch))
     write_file("history/sales/000002-through-5.mbox", "junk\n")
@@ -140,19 +133,19 @@ test "a lookup warns once of each stray file and each damaged one, and goes on" 
 test "a history file that can't be read is a failure that names it" with scenarios {
   is_published = each(true, false)
   with_mailroom(() => {
-    fill_room(if is_published { :finished } else { :killed_after_swap })
+    write_sample_room(if is_published { :finished } else { :killed_after_swap })
     path = first_batch + if is_published { "" } else { ".pending" }
     main_host().edit_disk(disk => disk.denied = [path])
-    expect run_command(each_lookup())
+    expect run_command(each_lookup("P-17"))
       == CommandResult { exit_code: 1, stderr: "mailroom: \"{path}\": access is denied\n" }
   })
 }
 
 test "a missing mailbox fails as it does for list, even with a history" with scenarios {
   with_mailroom(() => {
-    fill_room()
+    write_sample_room()
     remove_file("sales.mbox")
-    outcome = run_command(each_lookup())
+    outcome = run_command(each_lookup("P-17"))
     expect outcome.exit_code == 1 and outcome == run_command("list sales")
   })
 }
@@ -160,27 +153,27 @@ test "a missing mailbox fails as it does for list, even with a history" with sce
 test "a lookup tries no change to the disk, even where there's work to settle" with scenarios {
   with_mailroom(() => {
     if each(true, false) {
-      fill_room(each(Compaction.all))
+      write_sample_room(each(Compaction.all))
     } else {
       run_all(["deliver sales P-17"])
     }
 
     before = main_host().edit_disk(disk => disk.changes_tried)
-    run_all([each_lookup()])
+    run_all([each_lookup("P-17")])
     expect main_host().edit_disk(disk => disk.changes_tried) == before
   })
 }
 
 test "the log has a line for each mark" with scenarios {
   with_mailroom(() => {
-    fill_room(each(:finished, :killed_before_swap))
+    write_sample_room(each(:finished, :killed_before_swap))
     expect run_command("log sales") == CommandResult { stdout: first_line + second_line }
   })
 }
 
 test "the log's dates include both ends, and go by the mark's time" with scenarios {
   with_mailroom(() => {
-    fill_room()
+    write_sample_room()
     expect output_of("log sales --from 2027-01-05 --to 2027-01-05") == first_line
     expect output_of("log sales --to 2027-01-05") == first_line
     expect output_of("log sales --from 2027-01-06") == second_line
@@ -192,7 +185,7 @@ test "the log's dates include both ends, and go by the mark's time" with scenari
 
 test "an impossible date or a period that runs backward is a wrong command line" with scenarios {
   with_mailroom(() => {
-    fill_room()
+    write_sample_room()
     expect run_command("log sales --from 2027-01-06 --to 2027-01-05").exit_code == 2
     for date in ["2027-02-29", "2027-13-01", "2027-1-5", "20270105", "2027-01-05T00:00:00Z", "''"] {
       expect run_command("log sales --from {date}").exit_code == 2
@@ -203,7 +196,7 @@ test "an impossible date or a period that runs backward is a wrong command line"
 
 test "only intact messages count in a line of the log" with scenarios {
   with_mailroom(() => {
-    fill_room()
+    write_sample_room()
     rest = "collected 2027-01-05T23:59:59Z by front desk\n{second_line}"
     edit_file(first_batch, "Acme", "Acne")
     expect output_of("log sales") == "P-17 since 2027-01-05T09:00:00Z, 1 reminder, {rest}"
@@ -219,7 +212,7 @@ test "only intact messages count in a line of the log" with scenarios {
 
 test "a parcel whose retired mark is damaged doesn't join the next of its label" with scenarios {
   with_mailroom(() => {
-    fill_room()
+    write_sample_room()
     edit_file(first_batch, "front desk", "front door")
     run_all(["collect sales P-17"])
     expect output_of("log sales")
@@ -235,27 +228,22 @@ test "no name or body adds a line to the log" with scenarios {
   )
   with_mailroom(() => {
     sent = "2027-01-04T09:00:00Z"
-    forged = encoded(9, sent, :collected("B"), "Collected by Al\n").utf8_lossy()
-    write_file("sales.mbox", encoded(1, sent, :notice("A"), forged))
-    append_raw(encoded(2, sent, :collected("A"), body))
+    forged = encoded(9, :collected("B"), sent, "Collected by Al\n").utf8_lossy()
+    write_file("sales.mbox", encoded(1, :notice("A"), sent, forged))
+    append_raw(encoded(2, :collected("A"), sent, body))
     expect output_of("log sales") == "A since {sent}, 0 reminders, collected {sent}{ending}\n"
   })
 }
 
 test "a lookup needs only permission to read" with scenarios {
-  lookup = each_lookup()
+  lookup = each_lookup("P-17")
   with_mailroom(() => {
-    fill_room(:killed_after_swap)
+    write_sample_room(:killed_after_swap)
     expected = run_command(lookup)
     paths: List<Path> = [
       "sales.mbox", "history/sales/000001-through-5.mbox.pending", "history/sales", "history", ".",
     ]
-    main_host().run_function(() => {
-      for path in paths {
-        file_details.chmod(path, 0o555) catch e { panic("{e}") }
-      }
-    })
-
+    for path in paths { by_hand(() => file_details.chmod(path, 0o555)) }
     expect run_command("deliver sales A").exit_code == 1
     expect run_command(lookup) == expected
   })

@@ -1,8 +1,8 @@
 // A new message's number, when the mailbox, the saved record and the history don't agree.
 import server/scenarios { CommandResult, main_host, run_command, write_file }
-import ./message { Event, Header }
 import ./scene {
-  append_raw, archive_history, numbers_in, output_of, run_all, stored, unread, with_mailroom,
+  append_raw, archive_history, edit_file, encoded, numbers_in, output_of, run_all, stored, unread,
+  with_mailroom,
 }
 
 const crate_notice = """
@@ -55,7 +55,7 @@ test "a delivery is refused if only a damaged record knows the last number" with
   with_mailroom(() => {
     run_all(["deliver sales A", "collect sales A", "compact sales"])
     archive_history()
-    write_file(".sales.last", stored(".sales.last").replace("Finished", "Fxnished"))
+    edit_file(".sales.last", "Finished", "Fxnished")
     outcome = run_command("deliver sales C")
     expect outcome.exit_code == 1 and outcome.stdout == "" and stored().is_empty()
     expect outcome.stderr.contains(".sales.last")
@@ -92,10 +92,6 @@ table Named | number: Int {
   ahead     | 40
   swapped   | 40
   unswapped | 40
-}
-
-fn encoded(number: Size, event: Event) -> List<u8> {
-  message.encode(Header { number, sent: Moment.epoch(), event }, "")
 }
 
 fn make_room(contents: Contents, saved: Saved, named: Named) {
@@ -167,7 +163,7 @@ test "a number that's given after a killed run isn't used again if it's damaged"
     write_file(".sales.draft", "")
     expect numbers_in(output_of("deliver sales B")) == [41]
     run_all(["read sales ann", "compact sales"])
-    write_file("sales.mbox", stored().replace("Parcel B", "Parcel ?"))
+    edit_file("sales.mbox", "Parcel B", "Parcel ?")
     run_all(["deliver sales C"])
     expect output_of("read sales ann").contains("Parcel C")
   })
@@ -193,7 +189,7 @@ test "numbers go on from the highest, if a repair has left them out of order" wi
     is_far_back = each(false, true)
     if is_far_back { _ = output_of("deliver sales B", "x".repeat(100_000)) }
     run_all(["collect sales A"])
-    write_file("sales.mbox", stored().replace("Fxnished", "Finished"))
+    edit_file("sales.mbox", "Fxnished", "Finished")
     if is_far_back { run_all(["compact sales"]) }
     expect numbers_in(output_of("deliver sales C")) == [44]
   })

@@ -37,7 +37,7 @@ fn room_state() -> List<(Text, List<u8>?, (Int, Int)?)> {
 }
 
 // Leaves a room that anyone may write in, with a history, a saved record and a parcel to retire.
-fn fill_room() {
+fn fill_open_room() {
   run_all([
     "deliver sales A", "collect sales A", "compact sales", "deliver sales B", "collect sales B",
   ])
@@ -46,7 +46,7 @@ fn fill_room() {
 
 test "an owner who isn't in the mailbox's group can't compact it, and a member can" with scenarios {
   with_mailroom(() => {
-    fill_room()
+    fill_open_room()
     set_access("sales.mbox", department, 0o660)
     before = room_state()
     act_as(owner, group: 1000)
@@ -73,7 +73,7 @@ test "whoever compacts, the new files have the mailbox's group and mode, or noth
   (user, group) = each((0, 0), (owner, department), (owner, 1000), (1001, department), (1001, 1001))
   mode = each(0o600, 0o640, 0o660, 0o666, 0o2660, 0o1775)
   with_mailroom(() => {
-    fill_room()
+    fill_open_room()
     set_access("sales.mbox", department, mode)
     before = room_state()
     act_as(user, group)
@@ -91,7 +91,7 @@ test "whoever compacts, the new files have the mailbox's group and mode, or noth
 test "a compaction doesn't undo a chmod or a chgrp that comes before its swap" with scenarios {
   (group, mode) = each((department, 0o640), (department, 0o666), (4321, 0o660))
   with_mailroom(() => {
-    fill_room()
+    fill_open_room()
     set_access("sales.mbox", department, 0o660)
     before = room_state().filter(file => file.0 != "sales.mbox")
     act_as(owner, department)

@@ -8,8 +8,8 @@ import server/scenarios {
   set_disk_fault, start_command, wait_for, write_file,
 }
 import ./scene {
-  append_raw, archive_history, by_hand, history_paths, history_subjects, numbers_in, output_of,
-  run_all, stored, subjects, unread, with_mailroom,
+  append_raw, archive_history, by_hand, each_lookup, fill_mailbox, history_paths, history_subjects,
+  numbers_in, output_of, run_all, stored, subjects, unread, with_mailroom,
 }
 
 const max_operations = 130
@@ -71,10 +71,6 @@ fn before_swap(meanwhile: fn() fails io.Error) -> CommandResult {
 fn outcome_of(process: HostProcess) -> CommandResult {
   exit_code = process.wait_for_exit(1m) else panic("it didn't end")
   CommandResult { exit_code, stdout: process.stdout(), stderr: process.stderr() }
-}
-
-fn fill_mailbox() {
-  run_all(["deliver sales A", "deliver sales B", "collect sales A"])
 }
 
 test "arrivals and marks at any point of a compaction reach the new file" with scenarios {
@@ -213,10 +209,7 @@ test "a mailbox that an editor saves during the copy isn't replaced" with scenar
   with_mailroom(() => {
     fill_mailbox()
     edited = stored().replace("Parcel B", "Parcel ?")
-    outcome = between_passes("compact sales", () => {
-      main_host().run_function(() => io.save("sales.mbox", edited) catch e { panic("{e}") })
-    })
-
+    outcome = between_passes("compact sales", () => by_hand(() => io.save("sales.mbox", edited)))
     expect outcome.exit_code == 1 and stored() == edited and history_paths().is_empty()
   })
 }
@@ -247,9 +240,9 @@ fn abandon_a_compaction() {
 test "archiving the history folder doesn't let two compactions mix their drafts" with scenarios {
   with_mailroom(() => {
     fill_mailbox()
-    main_host().run_function(() => io.make_folders("history"))
+    by_hand(() => io.make_folders("history"))
     _ = interrupt("compact sales", () => {
-      main_host().run_function(() => io.rename("history", "archive") catch e { panic("{e}") })
+      by_hand(() => io.rename("history", "archive"))
       abandon_a_compaction()
     }) else return
 
@@ -419,9 +412,9 @@ test "a delivery, a read or a lookup is right if the mailbox is emptied under it
 test "numbers go on if the history is archived at any point of an emptying" with scenarios {
   with_mailroom(() => {
     finish_all()
-    main_host().run_function(() => io.make_folders("history"))
+    by_hand(() => io.make_folders("history"))
     _ = interrupt("compact sales", () => {
-      main_host().run_function(() => io.rename("history", "archive") catch e { panic("{e}") })
+      by_hand(() => io.rename("history", "archive"))
       run_all(["deliver sales B"])
     }) else return
 
@@ -475,10 +468,8 @@ fn kill_compaction_at(stage: Stage) {
   compactor.signal(:kill)
 }
 
-fn each_lookup() -> Str { each("--wait 0s trace sales A", "--wait 0s log sales") }
-
 test "a lookup at any point of a compaction is right, and doesn't wait" with scenarios {
-  lookup = each_lookup()
+  lookup = "--wait 0s {each_lookup("A")}"
   with_mailroom(() => {
     fill_mailbox()
     expected = run_command(lookup)
@@ -488,7 +479,7 @@ test "a lookup at any point of a compaction is right, and doesn't wait" with sce
 }
 
 test "a compaction at any point of a lookup doesn't change its answer, or wait" with scenarios {
-  lookup = each_lookup()
+  lookup = "--wait 0s {each_lookup("A")}"
   with_mailroom(() => {
     fill_mailbox()
     expected = run_command(lookup)

@@ -1,10 +1,12 @@
 // Helpers for tests that run the real main on a simulated machine.
 import io
+import time
 import extra/mbox
 import server/scenarios {
   CommandResult, main_host, read_file_bytes, remove_file, run_command, write_file,
 }
 import ./main as mailroom
+import ./message { Event, Header }
 
 pub fn with_mailroom(scene: fn()) { scenarios.run(mailroom.main, autostart: false, scene) }
 
@@ -19,6 +21,24 @@ pub fn run_all(commands: [Str]) {
   for command in commands { _ = output_of(command) }
 }
 
+// Leaves parcel A for a compaction to retire, and B for it to keep.
+pub fn fill_mailbox(has_reminders: Bool = false) {
+  run_all(["deliver sales A", "deliver sales B"])
+  if has_reminders { run_all(["remind sales A", "remind sales B"]) }
+  run_all(["collect sales A"])
+}
+
+pub fn each_lookup(parcel: Str) -> Text { each("trace sales {parcel}", "log sales") }
+
+pub fn encoded(
+  number: Size,
+  event: Event,
+  sent: Str = "1970-01-01T00:00:00Z",
+  body: Str = "",
+) -> List<u8> {
+  message.encode(Header { number, sent: time.parse(sent) else panic("bad time"), event }, body)
+}
+
 pub fn stored(path: Str = "sales.mbox") -> List<u8> {
   read_file_bytes(path) else panic("the file is missing")
 }
@@ -29,6 +49,8 @@ pub fn by_hand<T: Owned>(work: fn() -> T fails io.Error) -> T {
 }
 
 pub fn append_raw(text: [u8]) { write_file("sales.mbox", stored() + text) }
+
+pub fn edit_file(path: Str, from: Str, to: Str) { write_file(path, stored(path).replace(from, to)) }
 
 // The subjects in a file, according to an mbox reader that isn't ours.
 pub fn subjects(path: Str = "sales.mbox") -> List<Text> {
