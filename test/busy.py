@@ -4,24 +4,12 @@ import fcntl
 import mailbox
 import os
 import random
-import re
 import signal
-import subprocess
 import time
 from concurrent.futures import ThreadPoolExecutor
 from pathlib import Path
 
-PROGRAM = os.environ["PROGRAM"]
-
-
-def run(*arguments, body=""):
-    return subprocess.check_output([PROGRAM, *arguments], input=body, text=True)
-
-
-def start(*arguments):
-    return subprocess.Popen(
-        [PROGRAM, *arguments], stdin=subprocess.DEVNULL, stdout=subprocess.DEVNULL
-    )
+from program import numbers_in, run, start
 
 
 def subjects(path):
@@ -98,7 +86,7 @@ def nothing_is_lost_in_a_crowd():
 
     run("compact", "sales")
     shown += run("read", "sales", "ann")
-    numbers = [int(number) for number in re.findall(r"^#(\d+)", shown, re.MULTILINE)]
+    numbers = numbers_in(shown)
     assert numbers == sorted(set(numbers))
 
     kept = subjects("sales.mbox")

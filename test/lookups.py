@@ -1,8 +1,6 @@
 #!/usr/bin/env python3
 """Runs $PROGRAM's lookups on ten years of history, into a full pipe and beside compactions."""
-import os
 import random
-import re
 import resource
 import subprocess
 import time
@@ -10,16 +8,9 @@ from concurrent.futures import ThreadPoolExecutor
 from datetime import date, timedelta
 from pathlib import Path
 
-PROGRAM = os.environ["PROGRAM"]
+from program import PROGRAM, numbers_in, run, start
+
 DAYS = [date(2017, 1, 1) + timedelta(days) for days in range(3653)]
-
-
-def run(*arguments, **options):
-    return subprocess.check_output([PROGRAM, *arguments], input="", text=True, **options)
-
-
-def numbers_in(printed):
-    return [int(number) for number in re.findall(r"^#(\d+)", printed, re.MULTILINE)]
 
 
 def crc32c(text):
@@ -86,7 +77,7 @@ def lookups_are_right_beside_killed_compactions():
 
     def compact_and_kill():
         while not clerk.done():
-            with subprocess.Popen([PROGRAM, "compact", "sales"], stdout=subprocess.DEVNULL) as job:
+            with start("compact", "sales") as job:
                 time.sleep(random.uniform(0, 0.02))
                 job.kill()
             assert job.returncode in (0, -9)

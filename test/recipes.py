@@ -10,7 +10,8 @@ import textwrap
 import time
 from pathlib import Path
 
-PROGRAM = os.environ["PROGRAM"]
+from program import run, start
+
 README = (Path(__file__).resolve().parent.parent / "README.md").read_text()
 
 
@@ -18,16 +19,6 @@ def recipe(pattern):
     blocks = re.findall(r"(?:^    .*\n)+", README, re.MULTILINE)
     [block] = [block for block in blocks if "flock" in block and re.search(pattern, block)]
     return textwrap.dedent(block)
-
-
-def run(*arguments):
-    return subprocess.check_output([PROGRAM, *arguments], input="", text=True)
-
-
-def start(*arguments):
-    return subprocess.Popen(
-        [PROGRAM, *arguments], stdin=subprocess.DEVNULL, stdout=subprocess.PIPE, text=True
-    )
 
 
 def enter_new_room(name):
