@@ -2,7 +2,7 @@
 import file_details
 import io
 import server/scenarios { main_host, read_file_bytes, run_command }
-import ./races { interrupt_with, is_too_late }
+import ./pausing { interrupt_with, is_too_late }
 import ./scene { by_hand, history_paths, run_all, with_mailroom }
 
 const owner = 1000

@@ -1,76 +1,18 @@
-// Commands that overlap a compaction. Each pause test stops one command before each of its file
-// operations in turn, and runs others meanwhile.
+// Commands that overlap a compaction.
 import io
 import sim
 import tasks
 import server/scenarios {
-  CommandResult, HostProcess, main_host, power_loss, read_file, remove_file, run_command,
-  set_disk_fault, start_command, wait_for, write_file,
+  CommandResult, power_loss, read_file, remove_file, run_command, set_disk_fault, start_command,
+  wait_for, write_file,
+}
+import ./pausing {
+  Stage, abandon_a_compaction, before_swap, between_passes, interrupt, interrupt_with, is_too_late,
+  kill_compaction_at, max_operations, stop_when,
 }
 import ./scene {
   append_raw, archive_history, by_hand, each_lookup, fill_mailbox, history_paths, history_subjects,
   numbers_in, output_of, run_all, stored, subjects, unread, with_mailroom,
-}
-
-const max_operations = 130
-
-// Returns the command's outcome, or none if it ended before the pause.
-fn interrupt(command: Str, meanwhile: concurrent fn()) -> CommandResult? {
-  interrupt_with(command, meanwhile)?.0
-}
-
-// Also returns what `meanwhile` did.
-pub fn interrupt_with<T: Owned>(
-  command: Str,
-  meanwhile: concurrent fn() -> T,
-) -> (CommandResult, T)? {
-  operation = each(1..=max_operations)
-  (outcome, pause) =
-    sim.pause_at_file_operation(operation, 2s, () => run_command(command), _ => meanwhile())
-  if operation == max_operations { expect pause is none }  // So no operation was left out.
-  (outcome, try pause)
-}
-
-// Lets a process run slowly, and stops it as soon as the condition holds.
-fn stop_when(process: HostProcess, is_there: fn() -> Bool) {
-  set_disk_fault(:slow(10ms))
-  process.signal(:cont)
-  while not is_there() {
-    expect process.exit_code() is none
-    _ = tasks.sleep(1ms)
-  }
-
-  process.signal(:stop)
-  set_disk_fault(:ok)
-}
-
-// Stops a compaction once it has made its first pass, and before its second.
-fn between_passes(command: Str, meanwhile: fn()) -> CommandResult {
-  compactor = start_command(command)
-  stop_when(compactor, () => read_file(".sales.draft") is not none)
-  meanwhile()
-  expect stored(".sales.draft").is_empty()
-  compactor.signal(:cont)
-  outcome_of(compactor)
-}
-
-// Holds the mailbox's lock, so that a compaction that has made both its passes waits to swap.
-fn before_swap(meanwhile: fn() fails io.Error) -> CommandResult {
-  compactor = start_command("compact sales")
-  stop_when(compactor, () => read_file(".sales.draft") is not none)
-  by_hand(() => {
-    _lock = io.lock("sales.mbox")
-    compactor.signal(:cont)
-    _ = tasks.sleep(1s)
-    meanwhile()
-  })
-
-  outcome_of(compactor)
-}
-
-fn outcome_of(process: HostProcess) -> CommandResult {
-  exit_code = process.wait_for_exit(1m) else panic("it didn't end")
-  CommandResult { exit_code, stdout: process.stdout(), stderr: process.stderr() }
 }
 
 test "arrivals and marks at any point of a compaction reach the new file" with scenarios {
@@ -228,15 +170,6 @@ test "a damaged notice that's repaired during a compaction isn't retired" with s
   })
 }
 
-// Starts a compaction, and kills it once it has a draft but before it has copied anything.
-fn abandon_a_compaction() {
-  set_disk_fault(:slow(10ms), optional: true)
-  compactor = start_command("--wait 0s compact sales")
-  while compactor.exit_code() is none and history_paths().is_empty() { _ = tasks.sleep(1ms) }
-  compactor.signal(:kill)
-  set_disk_fault(:ok)
-}
-
 test "archiving the history folder doesn't let two compactions mix their drafts" with scenarios {
   with_mailroom(() => {
     fill_mailbox()
@@ -264,12 +197,6 @@ test "a compaction whose history is cleared as it waits to swap fails" with scen
     expect history_subjects() == ["A has arrived", "A was collected"]
     expect read_file(".sales.draft") is none
   })
-}
-
-// Once a run has the lock for its swap, it's too late for it to notice.
-pub fn is_too_late() -> Bool {
-  _lock = io.lock("sales.mbox", 0s) catch io.Error { reason: :busy, .. } { return true }
-  not stored().contains("was collected")
 }
 
 type Clearing = remove_file | replace_file | remove_folder | remake_folder | rename_folder
@@ -441,31 +368,6 @@ test "whatever stops an emptying, its report is true and numbers go on" with sce
     run_all(["deliver sales B"])
     expect unread("ann") == [2 * rounds + 1]
   })
-}
-
-// How far a compaction has got. Its pending file is whole by the time that the draft has its
-// record.
-type Stage = unstarted | drafted | copied | swapped | settled
-
-fn has_reached(stage: Stage) -> Bool {
-  draft = read_file(".sales.draft")
-  has_pending = history_paths().any(path => path.ends_with(".pending"))
-  match stage {
-    :unstarted => true
-    :drafted => draft is not none
-    :copied => draft is some(text) and text.contains("compacted")
-    :swapped => not stored().contains("was collected")
-    :settled => not stored().contains("was collected") and not has_pending
-  }
-}
-
-fn kill_compaction_at(stage: Stage) {
-  has_old_draft = has_reached(:drafted)
-  if has_reached(stage) and not has_old_draft { return }
-  compactor = start_command("--wait 0s compact sales")
-  if has_old_draft { stop_when(compactor, () => not has_reached(:drafted)) }
-  stop_when(compactor, () => has_reached(stage) or has_reached(:settled))
-  compactor.signal(:kill)
 }
 
 test "a lookup at any point of a compaction is right, and doesn't wait" with scenarios {
