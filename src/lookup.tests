@@ -1,8 +1,9 @@
 import file_details
 import server/scenarios { CommandResult, main_host, remove_file, run_command, write_file }
+import ./pausing { Stage, interrupt, kill_compaction_at }
 import ./scene {
-  append_raw, by_hand, each_lookup, edit_file, encoded, numbers_in, output_of, run_all, stored,
-  with_mailroom,
+  append_raw, by_hand, each_lookup, edit_file, encoded, fill_mailbox, numbers_in, output_of,
+  run_all, stored, with_mailroom,
 }
 
 const first_batch = "history/sales/000001-through-5.mbox"
@@ -246,5 +247,37 @@ test "a lookup needs only permission to read" with scenarios {
     for path in paths { by_hand(() => file_details.chmod(path, 0o555)) }
     expect run_command("deliver sales A").exit_code == 1
     expect run_command(lookup) == expected
+  })
+}
+
+test "a lookup at any point of a compaction is right, and doesn't wait" with scenarios {
+  lookup = "--wait 0s {each_lookup("A")}"
+  with_mailroom(() => {
+    fill_mailbox()
+    expected = run_command(lookup)
+    kill_compaction_at(each(:unstarted, :copied, :swapped))
+    _ = interrupt("compact sales", () => { expect run_command(lookup) == expected })
+  })
+}
+
+test "a compaction at any point of a lookup doesn't change its answer, or wait" with scenarios {
+  lookup = "--wait 0s {each_lookup("A")}"
+  with_mailroom(() => {
+    fill_mailbox()
+    expected = run_command(lookup)
+    kill_compaction_at(each(:unstarted, :copied, :swapped))
+    stage = each(Stage.copied, :swapped, :settled)
+    outcome = interrupt(lookup, () => kill_compaction_at(stage)) else return
+    expect outcome == expected
+  })
+}
+
+test "whatever stops a compaction, a lookup is right before the next one" with scenarios {
+  with_mailroom(() => {
+    fill_mailbox()
+    lookups = ["trace sales A", "log sales"]
+    expected = lookups.map(lookup => run_command(lookup))
+    _ = simulate(() => run_command("compact sales"))
+    expect lookups.map(lookup => run_command(lookup)) == expected
   })
 }

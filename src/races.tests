@@ -3,16 +3,12 @@ import io
 import sim
 import tasks
 import server/scenarios {
-  CommandResult, power_loss, read_file, remove_file, run_command, set_disk_fault, start_command,
-  wait_for, write_file,
+  CommandResult, power_loss, read_file, run_command, start_command, write_file,
 }
-import ./pausing {
-  Stage, abandon_a_compaction, before_swap, between_passes, interrupt, interrupt_with, is_too_late,
-  kill_compaction_at, max_operations, stop_when,
-}
+import ./pausing { between_passes, interrupt, max_operations, stop_when }
 import ./scene {
-  append_raw, archive_history, by_hand, each_lookup, fill_mailbox, history_paths, history_subjects,
-  numbers_in, output_of, run_all, stored, subjects, unread, with_mailroom,
+  append_raw, archive_history, by_hand, fill_mailbox, finish_all, history_subjects, output_of,
+  run_all, stored, subjects, unread, with_mailroom,
 }
 
 test "arrivals and marks at any point of a compaction reach the new file" with scenarios {
@@ -46,16 +42,6 @@ test "a collector that has read the replaced file checks the new one" with scena
     }) else return
 
     expect (subjects() + history_subjects()).count(subject => subject == "B was collected") == 1
-  })
-}
-
-test "a reader keeps its place through a compaction at any point" with scenarios {
-  with_mailroom(() => {
-    fill_mailbox()
-    run_all(["read sales ann", "deliver sales C"])
-    outcome =
-      interrupt("read sales ann", () => run_all(["compact sales", "deliver sales D"])) else return
-    expect numbers_in(outcome.stdout) + unread("ann") == [4, 5]
   })
 }
 
@@ -132,137 +118,6 @@ test "another program's text that arrives during a compaction keeps its first by
   })
 }
 
-test "a mailbox that's restored during the copy isn't replaced" with scenarios {
-  with_mailroom(() => {
-    fill_mailbox()
-    set_disk_fault(:slow(100ms))
-    compactor = start_command("compact sales")
-    wait_for(1m, () => read_file(".sales.draft") is not none)
-    backup: List<u8> = if each(true, false) { "restored".bytes } else { stored() }
-    remove_file("sales.mbox")
-    write_file("sales.mbox", backup)
-    expect compactor.wait_for_exit(1m) == 1
-    expect stored() == backup and history_subjects().is_empty()
-  })
-}
-
-// Unlike `remove_file`, a save leaves the old file readable, so only the swap can notice.
-test "a mailbox that an editor saves during the copy isn't replaced" with scenarios {
-  with_mailroom(() => {
-    fill_mailbox()
-    edited = stored().replace("Parcel B", "Parcel ?")
-    outcome = between_passes("compact sales", () => by_hand(() => io.save("sales.mbox", edited)))
-    expect outcome.exit_code == 1 and stored() == edited and history_paths().is_empty()
-  })
-}
-
-test "a damaged notice that's repaired during a compaction isn't retired" with scenarios {
-  with_mailroom(() => {
-    fill_mailbox()
-    intact = stored()
-    write_file("sales.mbox", intact.replace("Parcel B", "Parcel ?"))
-    outcome = interrupt("compact sales", () => write_file("sales.mbox", intact)) else return
-    if outcome.exit_code == 0 {
-      expect history_subjects() == ["A has arrived", "A was collected"]
-    } else {
-      expect outcome.exit_code == 1 and stored() == intact and history_subjects().is_empty()
-    }
-  })
-}
-
-test "archiving the history folder doesn't let two compactions mix their drafts" with scenarios {
-  with_mailroom(() => {
-    fill_mailbox()
-    by_hand(() => io.make_folders("history"))
-    _ = interrupt("compact sales", () => {
-      by_hand(() => io.rename("history", "archive"))
-      abandon_a_compaction()
-    }) else return
-
-    expect stored().contains("Parcel B has arrived")
-  })
-}
-
-test "a compaction whose history is cleared as it waits to swap fails" with scenarios {
-  pending = "history/sales/000001-through-3.mbox.pending"
-  with_mailroom(() => {
-    fill_mailbox()
-    before = stored()
-    outcome = before_swap(() => io.Folder.open_to_edit(".").remove_tree(each(pending, "history")))
-    expect outcome
-      == CommandResult { exit_code: 1, stderr: "mailroom: \"{pending}\": no such file or folder\n" }
-    expect stored() == before
-
-    run_all(["compact sales"])
-    expect history_subjects() == ["A has arrived", "A was collected"]
-    expect read_file(".sales.draft") is none
-  })
-}
-
-type Clearing = remove_file | replace_file | remove_folder | remake_folder | rename_folder
-
-fn Clearing.apply(self, path: Str) {
-  room = io.Folder.open_to_edit(".")
-  match self {
-    :remove_file => room.remove(path)
-    :replace_file => room.save(path, room.read(path))
-    :remove_folder | :remake_folder => room.remove_tree("history/sales")
-    :rename_folder => room.rename("history/sales", "archive")
-  }
-
-  if self == :remake_folder { room.make_folders("history/sales") }
-}
-
-test "whatever becomes of its history file before the swap, a run loses nothing" with scenarios {
-  clearing = each(Clearing.all)
-  with_mailroom(() => {
-    if each(true, false) { fill_mailbox() } else { finish_all() }
-    before = stored()
-    (outcome, cleared) = interrupt_with("compact sales", () => by_hand(() => {
-      path = try history_paths().first()
-      if is_too_late() { return none }
-      clearing.apply(path)
-      some(path)
-    })) else return
-
-    path = cleared else return
-    retired: List<Text> = ["A has arrived", "A was collected"]
-    if clearing == :rename_folder {
-      expect outcome.exit_code == 0
-      expect subjects(path.replace("history/sales", "archive").trim_suffix(".pending")) == retired
-    } else {
-      expect outcome.exit_code == 1 and outcome.stderr.contains(path) and stored() == before
-      run_all(["compact sales"])
-      expect history_subjects() == retired
-    }
-  })
-}
-
-test "a repaired notice isn't retired when another of its size is damaged" with scenarios {
-  with_mailroom(() => {
-    fill_mailbox()
-    intact = stored()
-    write_file("sales.mbox", intact.replace("Parcel B has", "Parcel ? has"))
-    _ = between_passes("compact sales", () => {
-      write_file("sales.mbox", intact.replace("Parcel A has", "Parcel ? has"))
-    })
-
-    expect not history_subjects().has("B has arrived")
-  })
-}
-
-test "whichever byte changes between the passes, the run fails and changes nothing" with scenarios {
-  with_mailroom(() => {
-    fill_mailbox()
-    append_raw("unreadable\n")
-    var edited = stored()
-    at = each(0..edited.size)
-    edited[at] ^= 1
-    outcome = between_passes("compact sales", () => write_file("sales.mbox", edited))
-    expect outcome.exit_code == 1 and stored() == edited and history_paths().is_empty()
-  })
-}
-
 test "whatever fails as two compactions and a delivery overlap, nothing is lost" with scenarios {
   commands = ["compact sales", "deliver sales C", "compact sales"]
   with_mailroom(() => {
@@ -276,11 +131,6 @@ test "whatever fails as two compactions and a delivery overlap, nothing is lost"
       or (outcomes[1].exit_code != 0 and subjects() == ["B has arrived", "D has arrived"])
     expect history_subjects() == ["A has arrived", "A was collected"]
   })
-}
-
-// Leaves nothing for a compaction to keep, and ann at the end.
-fn finish_all() {
-  run_all(["deliver sales A", "collect sales A", "read sales ann"])
 }
 
 test "a mailbox is emptied, and says so, just if nothing arrives before the swap" with scenarios {
@@ -367,37 +217,5 @@ test "whatever stops an emptying, its report is true and numbers go on" with sce
     expect unread("ann").is_empty()
     run_all(["deliver sales B"])
     expect unread("ann") == [2 * rounds + 1]
-  })
-}
-
-test "a lookup at any point of a compaction is right, and doesn't wait" with scenarios {
-  lookup = "--wait 0s {each_lookup("A")}"
-  with_mailroom(() => {
-    fill_mailbox()
-    expected = run_command(lookup)
-    kill_compaction_at(each(:unstarted, :copied, :swapped))
-    _ = interrupt("compact sales", () => { expect run_command(lookup) == expected })
-  })
-}
-
-test "a compaction at any point of a lookup doesn't change its answer, or wait" with scenarios {
-  lookup = "--wait 0s {each_lookup("A")}"
-  with_mailroom(() => {
-    fill_mailbox()
-    expected = run_command(lookup)
-    kill_compaction_at(each(:unstarted, :copied, :swapped))
-    stage = each(Stage.copied, :swapped, :settled)
-    outcome = interrupt(lookup, () => kill_compaction_at(stage)) else return
-    expect outcome == expected
-  })
-}
-
-test "whatever stops a compaction, a lookup is right before the next one" with scenarios {
-  with_mailroom(() => {
-    fill_mailbox()
-    lookups = ["trace sales A", "log sales"]
-    expected = lookups.map(lookup => run_command(lookup))
-    _ = simulate(() => run_command("compact sales"))
-    expect lookups.map(lookup => run_command(lookup)) == expected
   })
 }

@@ -1,5 +1,6 @@
 import server/scenarios { check_concurrent, power_loss, run_command, start_command, write_file }
-import ./scene { output_of, run_all, stored, unread, with_mailroom }
+import ./pausing { interrupt }
+import ./scene { fill_mailbox, numbers_in, output_of, run_all, stored, unread, with_mailroom }
 
 test "each reader sees each message once" with scenarios {
   with_mailroom(() => {
@@ -84,5 +85,15 @@ test "wherever the mailbox is cut, a reader is refused just if they'd miss the n
     run_all(["deliver sales D"])
     is_shown = run_command("read sales ann").stdout.contains("Parcel D")
     expect exit_code == if is_shown { 0 } else { 1 }
+  })
+}
+
+test "a reader keeps its place through a compaction at any point" with scenarios {
+  with_mailroom(() => {
+    fill_mailbox()
+    run_all(["read sales ann", "deliver sales C"])
+    outcome =
+      interrupt("read sales ann", () => run_all(["compact sales", "deliver sales D"])) else return
+    expect numbers_in(outcome.stdout) + unread("ann") == [4, 5]
   })
 }

@@ -28,6 +28,11 @@ pub fn fill_mailbox(has_reminders: Bool = false) {
   run_all(["collect sales A"])
 }
 
+// Leaves nothing for a compaction to keep, and ann at the end.
+pub fn finish_all() {
+  run_all(["deliver sales A", "collect sales A", "read sales ann"])
+}
+
 pub fn each_lookup(parcel: Str) -> Text { each("trace sales {parcel}", "log sales") }
 
 pub fn encoded(
