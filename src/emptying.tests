@@ -1,9 +1,11 @@
 // A mailbox that a compaction leaves with nothing in it.
 import server/scenarios {
-  CommandResult, main_host, read_file, remove_file, run_command, write_file,
+  CommandResult, main_host, power_loss, read_file, remove_file, run_command, write_file,
 }
+import ./pausing { between_passes, interrupt }
 import ./scene {
-  append_raw, archive_history, edit_file, output_of, run_all, stored, unread, with_mailroom,
+  append_raw, archive_history, edit_file, finish_all, output_of, run_all, stored, subjects, unread,
+  with_mailroom,
 }
 
 const first_batch = "history/sales/000001-through-2.mbox"
@@ -253,5 +255,79 @@ test "a delivery that fails doesn't turn an empty mailbox into a missing one" wi
     empty_mailbox()
     _ = simulate(() => run_command("deliver sales B"))
     expect run_command("list sales").exit_code == 0 and next_number() >= 3
+  })
+}
+
+test "a mailbox is emptied, and says so, just if nothing arrives before the swap" with scenarios {
+  with_mailroom(() => {
+    finish_all()
+    body = "x".repeat(each(1, 100_000))  // The long one is copied before the lock is taken.
+    outcome = interrupt("compact sales", () => _ = output_of("deliver sales B", body)) else return
+    expect outcome.exit_code == 0 and subjects() == ["B has arrived"] and unread("ann") == [3]
+
+    came_first = outcome.stdout.contains("1 notice, 0 reminders, 0 marks")
+    expect outcome.stdout.ends_with("\nemptied: sales.mbox\n") == not came_first
+    expect stored().contains("This mailbox was compacted") == came_first
+  })
+}
+
+test "a mark or unreadable text that arrives keeps a mailbox from being emptied" with scenarios {
+  with_mailroom(() => {
+    finish_all()
+    is_text = each(true, false)
+    outcome = between_passes("compact sales --retire-unreadable", () => {
+      if is_text { append_raw("Fro") } else { run_all(["deliver sales B", "collect sales B"]) }
+    })
+
+    expect outcome.exit_code == 0 and not outcome.stdout.contains("emptied")
+    expect stored().ends_with(if is_text { "\n\nFro" } else { "B was collected\n\n\n" })
+  })
+}
+
+test "a line break that only ends retired text doesn't keep a mailbox full" with scenarios {
+  with_mailroom(() => {
+    finish_all()
+    append_raw("Fro")
+    outcome = between_passes("compact sales --retire-unreadable", () => append_raw("\n"))
+    expect outcome.stdout.ends_with("\nemptied: sales.mbox\n") and stored().is_empty()
+  })
+}
+
+test "a delivery, a read or a lookup is right if the mailbox is emptied under it" with scenarios {
+  command = each("deliver sales B", "read sales ann", "log sales")
+  with_mailroom(() => {
+    finish_all()
+    logged = output_of("log sales")
+    outcome = interrupt(command, () => run_all(["compact sales"])) else return
+    expect outcome == CommandResult {
+      stdout: match command {
+        "deliver sales B" => "#3 Parcel B has arrived\n"
+        "log sales" => logged
+        else => ""
+      },
+    }
+
+    expect unread("ann") == if command == "deliver sales B" { [3] } else { List<Int>() }
+  })
+}
+
+test "whatever stops an emptying, its report is true and numbers go on" with scenarios {
+  with_mailroom(() => {
+    rounds = each(1, 2)
+    if rounds == 2 {
+      run_all(["deliver sales A", "collect sales A", "compact sales"])
+    }
+
+    finish_all()
+    (before, logged) = (stored(), output_of("log sales"))
+    outcome = simulate(() => run_command("compact sales"))
+    if each(true, false) { power_loss() }
+    expect stored().is_empty() or (stored() == before and not outcome.stdout.contains("emptied"))
+    expect output_of("log sales") == logged
+
+    archive_history()
+    expect unread("ann").is_empty()
+    run_all(["deliver sales B"])
+    expect unread("ann") == [2 * rounds + 1]
   })
 }

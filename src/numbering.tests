@@ -1,8 +1,10 @@
 // A new message's number, when the mailbox, the saved record and the history don't agree.
+import io
 import server/scenarios { CommandResult, main_host, run_command, write_file }
+import ./pausing { interrupt }
 import ./scene {
-  append_raw, archive_history, edit_file, encoded, numbers_in, output_of, run_all, stored, unread,
-  with_mailroom,
+  append_raw, archive_history, by_hand, edit_file, encoded, finish_all, numbers_in, output_of,
+  run_all, stored, unread, with_mailroom,
 }
 
 const crate_notice = """
@@ -192,5 +194,18 @@ test "numbers go on from the highest, if a repair has left them out of order" wi
     edit_file("sales.mbox", "Fxnished", "Finished")
     if is_far_back { run_all(["compact sales"]) }
     expect numbers_in(output_of("deliver sales C")) == [44]
+  })
+}
+
+test "numbers go on if the history is archived at any point of an emptying" with scenarios {
+  with_mailroom(() => {
+    finish_all()
+    by_hand(() => io.make_folders("history"))
+    _ = interrupt("compact sales", () => {
+      by_hand(() => io.rename("history", "archive"))
+      run_all(["deliver sales B"])
+    }) else return
+
+    expect unread("ann") == [3]
   })
 }

@@ -1,5 +1,4 @@
-// Commands that overlap a compaction.
-import io
+// Deliveries, marks and other text that arrive during a compaction.
 import sim
 import tasks
 import server/scenarios {
@@ -7,8 +6,8 @@ import server/scenarios {
 }
 import ./pausing { between_passes, interrupt, max_operations, stop_when }
 import ./scene {
-  append_raw, archive_history, by_hand, fill_mailbox, finish_all, history_subjects, output_of,
-  run_all, stored, subjects, unread, with_mailroom,
+  append_raw, fill_mailbox, history_subjects, output_of, run_all, stored, subjects, unread,
+  with_mailroom,
 }
 
 test "arrivals and marks at any point of a compaction reach the new file" with scenarios {
@@ -130,92 +129,5 @@ test "whatever fails as two compactions and a delivery overlap, nothing is lost"
     expect subjects() == ["B has arrived", "C has arrived", "D has arrived"]
       or (outcomes[1].exit_code != 0 and subjects() == ["B has arrived", "D has arrived"])
     expect history_subjects() == ["A has arrived", "A was collected"]
-  })
-}
-
-test "a mailbox is emptied, and says so, just if nothing arrives before the swap" with scenarios {
-  with_mailroom(() => {
-    finish_all()
-    body = "x".repeat(each(1, 100_000))  // The long one is copied before the lock is taken.
-    outcome = interrupt("compact sales", () => _ = output_of("deliver sales B", body)) else return
-    expect outcome.exit_code == 0 and subjects() == ["B has arrived"] and unread("ann") == [3]
-
-    came_first = outcome.stdout.contains("1 notice, 0 reminders, 0 marks")
-    expect outcome.stdout.ends_with("\nemptied: sales.mbox\n") == not came_first
-    expect stored().contains("This mailbox was compacted") == came_first
-  })
-}
-
-test "a mark or unreadable text that arrives keeps a mailbox from being emptied" with scenarios {
-  with_mailroom(() => {
-    finish_all()
-    is_text = each(true, false)
-    outcome = between_passes("compact sales --retire-unreadable", () => {
-      if is_text { append_raw("Fro") } else { run_all(["deliver sales B", "collect sales B"]) }
-    })
-
-    expect outcome.exit_code == 0 and not outcome.stdout.contains("emptied")
-    expect stored().ends_with(if is_text { "\n\nFro" } else { "B was collected\n\n\n" })
-  })
-}
-
-test "a line break that only ends retired text doesn't keep a mailbox full" with scenarios {
-  with_mailroom(() => {
-    finish_all()
-    append_raw("Fro")
-    outcome = between_passes("compact sales --retire-unreadable", () => append_raw("\n"))
-    expect outcome.stdout.ends_with("\nemptied: sales.mbox\n") and stored().is_empty()
-  })
-}
-
-test "a delivery, a read or a lookup is right if the mailbox is emptied under it" with scenarios {
-  command = each("deliver sales B", "read sales ann", "log sales")
-  with_mailroom(() => {
-    finish_all()
-    logged = output_of("log sales")
-    outcome = interrupt(command, () => run_all(["compact sales"])) else return
-    expect outcome == CommandResult {
-      stdout: match command {
-        "deliver sales B" => "#3 Parcel B has arrived\n"
-        "log sales" => logged
-        else => ""
-      },
-    }
-
-    expect unread("ann") == if command == "deliver sales B" { [3] } else { List<Int>() }
-  })
-}
-
-test "numbers go on if the history is archived at any point of an emptying" with scenarios {
-  with_mailroom(() => {
-    finish_all()
-    by_hand(() => io.make_folders("history"))
-    _ = interrupt("compact sales", () => {
-      by_hand(() => io.rename("history", "archive"))
-      run_all(["deliver sales B"])
-    }) else return
-
-    expect unread("ann") == [3]
-  })
-}
-
-test "whatever stops an emptying, its report is true and numbers go on" with scenarios {
-  with_mailroom(() => {
-    rounds = each(1, 2)
-    if rounds == 2 {
-      run_all(["deliver sales A", "collect sales A", "compact sales"])
-    }
-
-    finish_all()
-    (before, logged) = (stored(), output_of("log sales"))
-    outcome = simulate(() => run_command("compact sales"))
-    if each(true, false) { power_loss() }
-    expect stored().is_empty() or (stored() == before and not outcome.stdout.contains("emptied"))
-    expect output_of("log sales") == logged
-
-    archive_history()
-    expect unread("ann").is_empty()
-    run_all(["deliver sales B"])
-    expect unread("ann") == [2 * rounds + 1]
   })
 }
