@@ -1,13 +1,6 @@
 import server/scenarios { check_all_or_nothing, read_file, run_command, write_file }
 import ./scene {
-  append_raw, edit_file, fill_mailbox, history_paths, output_of, run_all, stored, subjects, unread,
-  with_mailroom,
-}
-
-fn damage_records() {
-  for path in ["sales.mbox", ".sales.last"] {
-    if read_file(path) is not none { edit_file(path, "compacted", "damaged") }
-  }
+  append_raw, fill_mailbox, history_paths, output_of, run_all, stored, subjects, with_mailroom,
 }
 
 test "a collected parcel moves to the history, and the run says so" with scenarios {
@@ -39,39 +32,6 @@ test "with nothing to retire, the mailbox is left alone" with scenarios {
   })
 }
 
-test "numbers and readers' places outlast a mailbox that's emptied" with scenarios {
-  with_mailroom(() => {
-    run_all([
-      "deliver sales A", "read sales bo", "collect sales A", "read sales ann", "compact sales",
-    ])
-    expect unread("ann").is_empty()
-    run_all(["deliver sales A"])
-    for reader in ["ann", "bo", "new"] { expect unread(reader) == [3] }
-  })
-}
-
-test "numbers don't go back if a compaction's record is damaged" with scenarios {
-  with_mailroom(() => {
-    fill_mailbox(has_reminders: true)
-    run_all(["collect sales B", "read sales ann", "compact sales"])
-    damage_records()
-    write_file("sales.mbox", each("", "damaged"))
-    run_all(["deliver sales C"])
-    expect output_of("read sales ann").contains("Parcel C")
-  })
-}
-
-test "numbers don't go back if the record of an interrupted compaction is damaged" with scenarios {
-  with_mailroom(() => {
-    fill_mailbox(has_reminders: true)
-    run_all(["collect sales B", "read sales ann"])
-    _ = simulate(() => run_command("compact sales"))
-    damage_records()
-    run_all(["deliver sales C"])
-    expect output_of("read sales ann").contains("Parcel C")
-  })
-}
-
 test "unreadable text is kept, and reported" with scenarios {
   with_mailroom(() => {
     fill_mailbox(has_reminders: true)
@@ -97,22 +57,6 @@ test "whatever fails, a compaction is finished or undone" with scenarios {
     fill_mailbox(has_reminders: true)
     if each(true, false) { run_all(["collect sales B"]) }  // Then it empties the mailbox.
     check_all_or_nothing("compact sales", reads: ["list sales", "log sales"])
-  })
-}
-
-test "a number that can't be raised is an error, and changes nothing" with scenarios {
-  largest = 1 << 56
-  (name, ending, command) = each(
-    ("{largest}-through-1.mbox", "", "compact sales"),
-    ("000001-through-{largest}.mbox", "torn", "compact sales"),
-    ("000001-through-{largest - 1}.mbox", "torn", "deliver sales C"),
-  )
-  with_mailroom(() => {
-    fill_mailbox(has_reminders: true)
-    append_raw(ending)
-    write_file("history/sales/{name}", "")
-    before = stored()
-    expect run_command(command).exit_code == 1 and stored() == before
   })
 }
 

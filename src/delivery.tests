@@ -1,15 +1,6 @@
 import tasks
-import server/scenarios { CommandResult, power_loss, run_command, write_file }
-import ./scene { append_raw, edit_file, output_of, run_all, stored, subjects, with_mailroom }
-
-test "notices are numbered in each department" with scenarios {
-  with_mailroom(() => {
-    expect output_of("deliver sales A", "Shelf 4") == "#1 Parcel A has arrived\n"
-    expect output_of("deliver legal B") == "#1 Parcel B has arrived\n"
-    expect output_of("deliver sales C", stored()) == "#2 Parcel C has arrived\n"
-    expect subjects() == ["A has arrived", "C has arrived"]
-  })
-}
+import server/scenarios { CommandResult, power_loss, run_command }
+import ./scene { append_raw, output_of, run_all, stored, subjects, with_mailroom }
 
 test "a reader is shown the whole body of a notice or a reminder" with scenarios {
   with_mailroom(() => {
@@ -26,14 +17,6 @@ test "a notice starts on a new line after one that was cut short" with scenarios
     append_raw("Fro")
     _ = output_of("deliver sales B")
     expect subjects() == ["A has arrived", "B has arrived"]
-  })
-}
-
-test "the numbers of damaged messages aren't used again" with scenarios {
-  with_mailroom(() => {
-    for parcel in ["A", "B"] { _ = output_of("deliver sales {parcel}") }
-    edit_file("sales.mbox", "arrived", "ARRIVED")
-    expect output_of("deliver sales C") == "#6 Parcel C has arrived\n"
   })
 }
 

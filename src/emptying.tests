@@ -1,11 +1,9 @@
 // A mailbox that a compaction leaves with nothing in it.
-import server/scenarios {
-  CommandResult, main_host, power_loss, read_file, remove_file, run_command, write_file,
-}
+import server/scenarios { CommandResult, power_loss, run_command, write_file }
 import ./pausing { between_passes, interrupt }
 import ./scene {
-  append_raw, archive_history, edit_file, finish_all, output_of, run_all, stored, subjects, unread,
-  with_mailroom,
+  append_raw, archive_history, deliver_and_get_number, empty_mailbox, finish_all, numbers_in,
+  output_of, run_all, stored, subjects, unread, with_mailroom,
 }
 
 const first_batch = "history/sales/000001-through-2.mbox"
@@ -75,14 +73,6 @@ const tube_reminder_and_mark = """
 
   """
 
-// Uses two numbers, and leaves the mailbox empty.
-fn empty_mailbox() {
-  run_all(["deliver sales A", "collect sales A", "compact sales"])
-  expect stored().is_empty()
-}
-
-fn next_number() -> Int { scene.numbers_in(output_of("deliver sales Z"))[0] }
-
 test "a mailbox with nothing left is emptied, and isn't missing" with scenarios {
   with_mailroom(() => {
     write_file("sales.mbox", collected_parcel)
@@ -92,7 +82,7 @@ test "a mailbox with nothing left is emptied, and isn't missing" with scenarios 
     expect run_command("list sales") == CommandResult {}
     expect output_of("log sales")
       == "P-17 since 2027-01-04T09:00:00Z, 0 reminders, collected 2027-01-05T10:00:00Z by ann\n"
-    expect scene.numbers_in(output_of("trace sales P-17")) == [1, 2]
+    expect numbers_in(output_of("trace sales P-17")) == [1, 2]
     expect output_of("compact sales") == "kept: {nothing}\nretired: {nothing}\n"
   })
 }
@@ -154,107 +144,11 @@ test "unreadable text keeps a mailbox from being emptied until it's retired" wit
   })
 }
 
-test "numbers go on from an empty mailbox whose history is archived" with scenarios {
-  with_mailroom(() => {
-    rounds = each(1, 2)
-    for _ in 0..rounds {
-      empty_mailbox()
-      archive_history()
-    }
-
-    expect next_number() == 2 * rounds + 1
-  })
-}
-
-test "the number of an empty mailbox's first message isn't reused if it's damaged" with scenarios {
-  with_mailroom(() => {
-    for _ in 0..3 { empty_mailbox() }
-    archive_history()
-    expect next_number() == 7
-    edit_file("sales.mbox", "arrived", "ARRIVED")
-    expect next_number() == 10
-  })
-}
-
-test "numbers go on from the history if the saved record is missing or damaged" with scenarios {
-  with_mailroom(() => {
-    empty_mailbox()
-    if each(true, false) {
-      remove_file(".sales.last")
-    } else {
-      edit_file(".sales.last", " 2 2027", " 1 2027")
-    }
-
-    expect next_number() == 3
-  })
-}
-
-test "a compaction that keeps something renews a saved record, but makes none" with scenarios {
-  round = ["deliver sales A", "deliver sales B", "collect sales A", "compact sales"]
-  with_mailroom(() => {
-    run_all(round)
-    expect read_file(".sales.last") is none
-    run_all(["collect sales B", "compact sales"])
-    run_all(round)
-    write_file("sales.mbox", "")
-    expect next_number() == 8
-  })
-}
-
-test "a delivery to an empty mailbox needs no access to the history" with scenarios {
-  with_mailroom(() => {
-    empty_mailbox()
-    main_host().edit_disk(disk => disk.denied = ["history", "history/sales"])
-    expect next_number() == 3
-  })
-}
-
-test "numbers don't go back to a restored backup's last, even once it's emptied" with scenarios {
-  with_mailroom(() => {
-    run_all(["deliver sales B", "collect sales B"])
-    backup = stored()
-    empty_mailbox()
-    write_file("sales.mbox", backup)
-    run_all(["compact sales"])
-    archive_history()
-    expect stored().is_empty() and next_number() == 5
-  })
-}
-
-test "a reader of an empty mailbox is refused just if they'd miss the next notice" with scenarios {
-  place = each(0..=3)
-  with_mailroom(() => {
-    empty_mailbox()
-    if each(true, false) { archive_history() }
-    write_file("readers/sales/ann/place", "{place}\n")
-    outcome = run_command("read sales ann")
-    if place == 3 {
-      expect outcome.exit_code == 1 and outcome.stderr.contains("isn't a place in this mailbox")
-    } else {
-      expect outcome == CommandResult {}
-      run_all(["deliver sales B"])
-      expect unread("ann") == [3]
-    }
-  })
-}
-
-test "a reader keeps its place if an empty mailbox's first delivery is torn" with scenarios {
-  with_mailroom(() => {
-    empty_mailbox()
-    archive_history()
-    write_file("readers/sales/ann/place", "2\n")
-    append_raw("Fro")
-    expect unread("ann").is_empty()
-    run_all(["deliver sales B"])
-    expect unread("ann") == [4]
-  })
-}
-
 test "a delivery that fails doesn't turn an empty mailbox into a missing one" with scenarios {
   with_mailroom(() => {
     empty_mailbox()
     _ = simulate(() => run_command("deliver sales B"))
-    expect run_command("list sales").exit_code == 0 and next_number() >= 3
+    expect run_command("list sales").exit_code == 0 and deliver_and_get_number() >= 3
   })
 }
 

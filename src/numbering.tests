@@ -1,10 +1,12 @@
-// A new message's number, when the mailbox, the saved record and the history don't agree.
+// Which number a new message gets. damage.tests also checks that on generated commands.
 import io
-import server/scenarios { CommandResult, main_host, run_command, write_file }
+import server/scenarios {
+  CommandResult, main_host, read_file, remove_file, run_command, write_file,
+}
 import ./pausing { interrupt }
 import ./scene {
-  append_raw, archive_history, by_hand, edit_file, encoded, finish_all, numbers_in, output_of,
-  run_all, stored, unread, with_mailroom,
+  append_raw, archive_history, by_hand, deliver_and_get_number, edit_file, empty_mailbox, encoded,
+  fill_mailbox, finish_all, numbers_in, output_of, run_all, stored, subjects, unread, with_mailroom,
 }
 
 const crate_notice = """
@@ -30,6 +32,142 @@ const record_of_43 = """
 
 
   """
+
+test "notices are numbered in each department" with scenarios {
+  with_mailroom(() => {
+    expect output_of("deliver sales A", "Shelf 4") == "#1 Parcel A has arrived\n"
+    expect output_of("deliver legal B") == "#1 Parcel B has arrived\n"
+    expect output_of("deliver sales C", stored()) == "#2 Parcel C has arrived\n"
+    expect subjects() == ["A has arrived", "C has arrived"]
+  })
+}
+
+test "the numbers of damaged messages aren't used again" with scenarios {
+  with_mailroom(() => {
+    for parcel in ["A", "B"] { _ = output_of("deliver sales {parcel}") }
+    edit_file("sales.mbox", "arrived", "ARRIVED")
+    expect output_of("deliver sales C") == "#6 Parcel C has arrived\n"
+  })
+}
+
+test "numbers and readers' places outlast a mailbox that's emptied" with scenarios {
+  with_mailroom(() => {
+    run_all([
+      "deliver sales A", "read sales bo", "collect sales A", "read sales ann", "compact sales",
+    ])
+    expect unread("ann").is_empty()
+    run_all(["deliver sales A"])
+    for reader in ["ann", "bo", "new"] { expect unread(reader) == [3] }
+  })
+}
+
+fn damage_records() {
+  for path in ["sales.mbox", ".sales.last"] {
+    if read_file(path) is not none { edit_file(path, "compacted", "damaged") }
+  }
+}
+
+test "numbers don't go back if a compaction's record is damaged" with scenarios {
+  with_mailroom(() => {
+    fill_mailbox(has_reminders: true)
+    run_all(["collect sales B", "read sales ann", "compact sales"])
+    damage_records()
+    write_file("sales.mbox", each("", "damaged"))
+    run_all(["deliver sales C"])
+    expect output_of("read sales ann").contains("Parcel C")
+  })
+}
+
+test "numbers don't go back if the record of an interrupted compaction is damaged" with scenarios {
+  with_mailroom(() => {
+    fill_mailbox(has_reminders: true)
+    run_all(["collect sales B", "read sales ann"])
+    _ = simulate(() => run_command("compact sales"))
+    damage_records()
+    run_all(["deliver sales C"])
+    expect output_of("read sales ann").contains("Parcel C")
+  })
+}
+
+test "numbers go on from an empty mailbox whose history is archived" with scenarios {
+  with_mailroom(() => {
+    rounds = each(1, 2)
+    for _ in 0..rounds {
+      empty_mailbox()
+      archive_history()
+    }
+
+    expect deliver_and_get_number() == 2 * rounds + 1
+  })
+}
+
+test "the number of an empty mailbox's first message isn't reused if it's damaged" with scenarios {
+  with_mailroom(() => {
+    for _ in 0..3 { empty_mailbox() }
+    archive_history()
+    expect deliver_and_get_number() == 7
+    edit_file("sales.mbox", "arrived", "ARRIVED")
+    expect deliver_and_get_number() == 10
+  })
+}
+
+test "numbers go on from the history if the saved record is missing or damaged" with scenarios {
+  with_mailroom(() => {
+    empty_mailbox()
+    if each(true, false) {
+      remove_file(".sales.last")
+    } else {
+      edit_file(".sales.last", " 2 2027", " 1 2027")
+    }
+
+    expect deliver_and_get_number() == 3
+  })
+}
+
+test "a compaction that keeps something renews a saved record, but makes none" with scenarios {
+  round = ["deliver sales A", "deliver sales B", "collect sales A", "compact sales"]
+  with_mailroom(() => {
+    run_all(round)
+    expect read_file(".sales.last") is none
+    run_all(["collect sales B", "compact sales"])
+    run_all(round)
+    write_file("sales.mbox", "")
+    expect deliver_and_get_number() == 8
+  })
+}
+
+test "a delivery to an empty mailbox needs no access to the history" with scenarios {
+  with_mailroom(() => {
+    empty_mailbox()
+    main_host().edit_disk(disk => disk.denied = ["history", "history/sales"])
+    expect deliver_and_get_number() == 3
+  })
+}
+
+test "numbers don't go back to a restored backup's last, even once it's emptied" with scenarios {
+  with_mailroom(() => {
+    run_all(["deliver sales B", "collect sales B"])
+    backup = stored()
+    empty_mailbox()
+    write_file("sales.mbox", backup)
+    run_all(["compact sales"])
+    archive_history()
+    expect stored().is_empty() and deliver_and_get_number() == 5
+  })
+}
+
+test "numbers go on if the history is archived at any point of an emptying" with scenarios {
+  with_mailroom(() => {
+    finish_all()
+    by_hand(() => io.make_folders("history"))
+    _ = interrupt("compact sales", () => {
+      by_hand(() => io.rename("history", "archive"))
+      run_all(["deliver sales B"])
+    }) else return
+
+    expect unread("ann") == [3]
+  })
+}
 
 test "numbers go on from the history if the mailbox's record is deleted" with scenarios {
   with_mailroom(() => {
@@ -69,7 +207,8 @@ test "a delivery is refused if only a damaged record knows the last number" with
   })
 }
 
-// What each of the three may be like. `number` is the highest that can be read from it.
+// What the mailbox, the saved record and the history may each be like. `number` is the highest that
+// can be read from it.
 table Contents | number: Int | is_torn: Bool {
   empty        | 0           | false
   only_torn    | 0           | true
@@ -197,15 +336,18 @@ test "numbers go on from the highest, if a repair has left them out of order" wi
   })
 }
 
-test "numbers go on if the history is archived at any point of an emptying" with scenarios {
+test "a number that can't be raised is an error, and changes nothing" with scenarios {
+  largest = 1 << 56
+  (name, ending, command) = each(
+    ("{largest}-through-1.mbox", "", "compact sales"),
+    ("000001-through-{largest}.mbox", "torn", "compact sales"),
+    ("000001-through-{largest - 1}.mbox", "torn", "deliver sales C"),
+  )
   with_mailroom(() => {
-    finish_all()
-    by_hand(() => io.make_folders("history"))
-    _ = interrupt("compact sales", () => {
-      by_hand(() => io.rename("history", "archive"))
-      run_all(["deliver sales B"])
-    }) else return
-
-    expect unread("ann") == [3]
+    fill_mailbox(has_reminders: true)
+    append_raw(ending)
+    write_file("history/sales/{name}", "")
+    before = stored()
+    expect run_command(command).exit_code == 1 and stored() == before
   })
 }

@@ -1,6 +1,11 @@
-import server/scenarios { check_concurrent, power_loss, run_command, start_command, write_file }
+import server/scenarios {
+  CommandResult, check_concurrent, power_loss, run_command, start_command, write_file,
+}
 import ./pausing { interrupt }
-import ./scene { fill_mailbox, numbers_in, output_of, run_all, stored, unread, with_mailroom }
+import ./scene {
+  append_raw, archive_history, empty_mailbox, fill_mailbox, numbers_in, output_of, run_all, stored,
+  unread, with_mailroom,
+}
 
 test "each reader sees each message once" with scenarios {
   with_mailroom(() => {
@@ -95,5 +100,34 @@ test "a reader keeps its place through a compaction at any point" with scenarios
     outcome =
       interrupt("read sales ann", () => run_all(["compact sales", "deliver sales D"])) else return
     expect numbers_in(outcome.stdout) + unread("ann") == [4, 5]
+  })
+}
+
+test "a reader of an empty mailbox is refused just if they'd miss the next notice" with scenarios {
+  place = each(0..=3)
+  with_mailroom(() => {
+    empty_mailbox()
+    if each(true, false) { archive_history() }
+    write_file("readers/sales/ann/place", "{place}\n")
+    outcome = run_command("read sales ann")
+    if place == 3 {
+      expect outcome.exit_code == 1 and outcome.stderr.contains("isn't a place in this mailbox")
+    } else {
+      expect outcome == CommandResult {}
+      run_all(["deliver sales B"])
+      expect unread("ann") == [3]
+    }
+  })
+}
+
+test "a reader keeps its place if an empty mailbox's first delivery is torn" with scenarios {
+  with_mailroom(() => {
+    empty_mailbox()
+    archive_history()
+    write_file("readers/sales/ann/place", "2\n")
+    append_raw("Fro")
+    expect unread("ann").is_empty()
+    run_all(["deliver sales B"])
+    expect unread("ann") == [4]
   })
 }

@@ -33,6 +33,14 @@ pub fn finish_all() {
   run_all(["deliver sales A", "collect sales A", "read sales ann"])
 }
 
+// Uses two numbers, and leaves the mailbox empty.
+pub fn empty_mailbox() {
+  run_all(["deliver sales A", "collect sales A", "compact sales"])
+  expect stored().is_empty()
+}
+
+pub fn deliver_and_get_number() -> Int { numbers_in(output_of("deliver sales Z"))[0] }
+
 pub fn each_lookup(parcel: Str) -> Text { each("trace sales {parcel}", "log sales") }
 
 pub fn encoded(
