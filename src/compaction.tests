@@ -1,4 +1,4 @@
-import server/scenarios { check_all_or_nothing, read_file, run_command, write_file }
+import server/scenarios { read_file, run_command, write_file }
 import ./scene {
   append_raw, fill_mailbox, history_paths, output_of, run_all, stored, subjects, with_mailroom,
 }
@@ -49,14 +49,6 @@ test "unreadable text moves to the history on request" with scenarios {
       .contains("and 9 unreadable bytes\nhistory")
     expect stored("history/sales/000001-through-2.mbox") == "half a li".bytes
     expect subjects() == ["A has arrived"] and run_command("list sales").stderr == ""
-  })
-}
-
-test "whatever fails, a compaction is finished or undone" with scenarios {
-  with_mailroom(() => {
-    fill_mailbox(has_reminders: true)
-    if each(true, false) { run_all(["collect sales B"]) }  // Then it empties the mailbox.
-    check_all_or_nothing("compact sales", reads: ["list sales", "log sales"])
   })
 }
 

@@ -296,6 +296,17 @@ test "whatever the room's files show as used, the next number and a reader go on
   })
 }
 
+test "a torn end isn't skipped again after a killed run that counted it" with scenarios {
+  with_mailroom(() => {
+    write_file("sales.mbox", encoded(1, :notice("A")) + encoded(2, :notice("B")))
+    append_raw("From mailroom Tue Jan  5 09:00:00 2027\nX-Mail")
+    write_file("history/sales/000001-through-3.mbox.pending", "")
+    write_file(".sales.draft", "")
+    write_file("history/sales/000007-through-99.mbox.gz", "x")
+    expect output_of("deliver sales C", "A box\n") == "#4 Parcel C has arrived\n"
+  })
+}
+
 test "a number that's given after a killed run isn't used again if it's damaged" with scenarios {
   with_mailroom(() => {
     make_room(:intact, :missing, :missing)
@@ -317,6 +328,13 @@ test "an intact mailbox needs neither of the other two to be the right kind of f
     run_all(["deliver sales A"])
     write_file(path, "")
     expect numbers_in(output_of("deliver sales B")) == [2]
+  })
+}
+
+test "numbers go on from a record just before the last message, if that's higher" with scenarios {
+  with_mailroom(() => {
+    write_file("sales.mbox", concat([crate_notice, record_of_43, encoded(8, :notice("A"))]))
+    expect output_of("deliver sales C", "A box\n") == "#44 Parcel C has arrived\n"
   })
 }
 
