@@ -7,9 +7,9 @@ import ./copying { Plan, has_only_records, has_nothing_to_keep }
 import ./entries { are_at_most, header_at, numbers_rise }
 import ./history { History, Staged }
 import ./mailbox { Mailbox, Snapshot, holds_no_file_lock }
-import ./message { Header }
 import ./permissions { were_seen_to_match }
 import ./pieces { reads_as }
+import ./saved_record
 import ./tally { Tally }
 
 // `caught_up` arrived during the run, and is in the mailbox along with `kept`.
@@ -76,7 +76,7 @@ pub fn compact(box: Mailbox, retires_unreadable: Bool) -> Report {
     Mailbox.snapshot,
     rewrite,
     History.settle,
-    discard_record,
+    saved_record.discard_staged,
   ]
 
   folder = history.open(box)
@@ -88,7 +88,7 @@ pub fn compact(box: Mailbox, retires_unreadable: Bool) -> Report {
   plan = Plan { survey, retires_unreadable }
   report = rewrite(box, folder, snapshot, plan) catch e {
     // This gives the disk's space back. If it fails too, the next run settles.
-    discard_record(box) catch _ {}
+    saved_record.discard_staged(box) catch _ {}
     folder.settle(box) catch _ {}
     fail e
   }
@@ -103,8 +103,8 @@ fn rewrite(box: Mailbox, folder: History, snapshot: Snapshot, plan: Plan) -> Rep
     History.stage,
     permissions.give,
     copying.sort_into,
-    add_record,
-    stage_record,
+    copying.add_record,
+    saved_record.stage,
     io.File.sync,
     Mailbox.settled_size,
     Draft.catch_up,
@@ -148,8 +148,8 @@ fn rewrite(box: Mailbox, folder: History, snapshot: Snapshot, plan: Plan) -> Rep
   }
 
   // Between the two comes a record, whose number is as high as any in the snapshot.
-  claim before copying.append_to(draft, _, _, _, _) { add_record(draft) returned _ }
-  claim before add_record(_, number, _) {
+  claim before copying.append_to(draft, _, _, _, _) { copying.add_record(draft) returned _ }
+  claim before copying.add_record(_, number, _) {
     copying.sort_into returned _ and every contents: List<u8> {
       if snapshot.holds(contents) and numbers_rise(contents) { are_at_most(contents, number) }
     }
@@ -168,12 +168,12 @@ fn rewrite(box: Mailbox, folder: History, snapshot: Snapshot, plan: Plan) -> Rep
 
   // By then, a record with that number is on the disk beside the mailbox.
   claim before clear(_) {
-    stage_record(box) returned _ and publish_record(box) returned _
+    saved_record.stage(box) returned _ and saved_record.publish(box) returned _
   }
 
   // The saved record is replaced only by a whole one, which has the mailbox's group and mode too.
-  claim before publish_record(_) {
-    any stage_record(_, _, _) returned record {
+  claim before saved_record.publish(_) {
+    any saved_record.stage(_, _, _) returned record {
       after io.File.lock(_, _, _) returned _ { were_seen_to_match(record, snapshot.file) }
     }
   }
@@ -182,14 +182,15 @@ fn rewrite(box: Mailbox, folder: History, snapshot: Snapshot, plan: Plan) -> Rep
   staged = folder.stage(box, through)
   permissions.give(staged.draft, snapshot.file)  // If it can't, there's no point in copying.
   (kept, retired) = copying.sort_into(staged, snapshot, plan)
-  add_record(staged.draft, through, staged.path)
+  copying.add_record(staged.draft, through, staged.path)
   staged.pending.sync()
   staged.draft.sync()
 
-  // A saved record is always renewed, since an empty mailbox's numbers go on from it alone.
+  // A mailbox that may be emptied needs a saved record. One that's already there is renewed, or it
+  // would be behind if the mailbox and the history later lost their numbers.
   keeps_nothing = kept == (Tally {})
-  saves_record = keeps_nothing or box.room.exists(box.record_path())
-  record = if saves_record { some(stage_record(box, through, staged.path)) } else { none }
+  saves_record = keeps_nothing or saved_record.exists(box)
+  record = if saves_record { some(saved_record.stage(box, through, staged.path)) } else { none }
 
   var draft = Draft { file: staged.draft, snapshot_size: snapshot.size }
   draft.get_close(box, snapshot.file)
@@ -197,67 +198,6 @@ fn rewrite(box: Mailbox, folder: History, snapshot: Snapshot, plan: Plan) -> Rep
   snapshot.file.unlock()
   Report { kept, retired, caught_up: draft.caught_up, history_path: staged.path, is_emptied }
 }
-
-// The record repeats the snapshot's last number, so numbering goes on even if that was retired.
-fn add_record(target: io.File, number: Size, history_path: Str) {
-  claim never uses files except [files.read, io.File.add]
-  claim if succeeds {
-    any message.encode(header, _) returned record {
-      header.number == number
-        and header.event is :compacted
-        and any io.File.add(file, added) returned _ {
-          identical(file, target) and added.ends_with(record)
-        }
-    }
-  }
-
-  header = Header { number, sent: Clock.now(), event: :compacted }
-  record = message.encode(header, "Finished messages were moved to {history_path}\n")
-  target.add(concat([entries.missing_line_break(target, target.size()), record]))
-}
-
-// The saved record keeps the last number outside both the mailbox and the history folder, which may
-// be archived. This writes the next one.
-fn stage_record(box: Mailbox, number: Size, history_path: Str) -> io.File {
-  claim never uses files except [discard_record, io.Folder.create_new, add_record, io.File.sync]
-  claim before io.Folder.create_new(_, name, _, _, _) { name == unfinished_record_path(box) }
-  claim if succeeds {
-    (any io.Folder.create_new(_, _, _, _, _) returned file { identical(file, result) })
-      and add_record(result, number) returned _
-      and after add_record(_, _, _) returned _ { io.File.sync(result) returned _ }
-  }
-
-  discard_record(box)
-  file = box.room.create_new(unfinished_record_path(box), replacing: box.path())
-  add_record(file, number, history_path)
-  file.sync()
-  file
-}
-
-fn publish_record(box: Mailbox) {
-  claim never uses files except [io.Folder.rename, io.Folder.sync]
-  claim before io.Folder.rename(_, name, new_name, _, _) {
-    name == unfinished_record_path(box) and new_name == box.record_path()
-  }
-
-  claim if succeeds {
-    io.Folder.rename returned _ and after io.Folder.rename(_, _, _, _, _) returned _ {
-      io.Folder.sync(box.room, "") returned _
-    }
-  }
-
-  box.room.rename(unfinished_record_path(box), box.record_path(), durable: false)
-  box.room.sync()
-}
-
-fn discard_record(box: Mailbox) {
-  claim never uses files except [io.Folder.remove]
-  claim before io.Folder.remove(_, name, _) { name == unfinished_record_path(box) }
-
-  box.room.remove(unfinished_record_path(box), durable: false)
-}
-
-fn unfinished_record_path(box: Mailbox) -> Text { ".{box.department}.next" }
 
 fn Draft.get_close(edit self, box: Mailbox, source: io.File) {
   require @copied_to is none
@@ -311,7 +251,7 @@ fn Draft.lock_and_swap(
     io.File.lock,
     Draft.catch_up,
     permissions.give,
-    publish_record,
+    saved_record.publish,
     clear,
     io.File.sync,
     replace_mailbox,
@@ -354,7 +294,7 @@ fn Draft.lock_and_swap(
   permissions.give(staged.pending, source)
   if record is some(file) {
     permissions.give(file, source)
-    publish_record(box)
+    saved_record.publish(box)
   }
 
   // Only now is it known that nothing has arrived, so that the draft has just its record.
@@ -362,7 +302,6 @@ fn Draft.lock_and_swap(
   if is_emptied { clear(@file) }
   permissions.give(@file, source)
 
-  // A durable rename would make both syncs, but it skips a file that it can't open again.
   @file.sync()
   if not box.is_current(source) { fail source.error(:changed) }
   if not folder.has_pending(staged) { fail staged.pending.error(:missing) }
@@ -371,22 +310,14 @@ fn Draft.lock_and_swap(
 }
 
 fn replace_mailbox(box: Mailbox) {
-  claim never uses files except [io.Folder.rename, io.Folder.sync]
-  claim before io.Folder.rename(folder, name, new_name, _, into) {
-    identical(folder, box.room)
-      and name == history.draft_path(box)
-      and new_name == box.path()
-      and into is none
+  claim never uses files except [Mailbox.rename_in_room]
+  claim before Mailbox.rename_in_room(target, from, to) {
+    identical(target, box) and from == history.draft_path(box) and to == box.path()
   }
 
-  claim if succeeds {
-    io.Folder.rename returned _ and after io.Folder.rename(_, _, _, _, _) returned _ {
-      io.Folder.sync(box.room, "") returned _
-    }
-  }
+  claim if succeeds { Mailbox.rename_in_room returned _ }
 
-  box.room.rename(history.draft_path(box), box.path(), durable: false)
-  box.room.sync()
+  box.rename_in_room(history.draft_path(box), box.path())
 }
 
 fn clear(draft: io.File) {

@@ -1,10 +1,11 @@
-// Copies a mailbox's entries to a compaction's new files.
+// Writes a compaction's new files, from the mailbox's entries and a record of its own.
 import crc
 import file_changes { Writer }
 import io
 import ./entries { Entry, Scan, header_at, is_boundary }
 import ./history { Staged }
 import ./mailbox { Snapshot, Survey }
+import ./message { Header }
 import ./pieces { reads_as }
 import ./tally { Tally }
 
@@ -147,6 +148,25 @@ fn sort_entries(
   if checksum != plan.survey.checksum { fail snapshot.file.error(:changed) }
 
   (kept, retired)
+}
+
+// Adds the run's own record, "This mailbox was compacted". It carries the last number that was
+// used, so that numbering goes on even if the message with that number was retired.
+pub fn add_record(target: io.File, number: Size, history_path: Str) {
+  claim never uses files except [files.read, io.File.add]
+  claim if succeeds {
+    any message.encode(header, _) returned record {
+      header.number == number
+        and header.event is :compacted
+        and any io.File.add(file, added) returned _ {
+          identical(file, target) and added.ends_with(record)
+        }
+    }
+  }
+
+  header = Header { number, sent: Clock.now(), event: :compacted }
+  record = message.encode(header, "Finished messages were moved to {history_path}\n")
+  target.add(concat([entries.missing_line_break(target, target.size()), record]))
 }
 
 // Adds the source's bytes from `start` to `end` to the end of the draft.

@@ -8,6 +8,7 @@ import ./entries { Scan, are_at_most, is_boundary, numbers_rise }
 import ./history { LastNumbers }
 import ./message
 import ./pieces { reads_as }
+import ./saved_record
 import ./shelf { Shelf }
 import ./tally { Tally }
 
@@ -37,14 +38,28 @@ fn is_name(text: Str) -> Bool {
 
 pub fn Mailbox.path(self) -> Text { "{@department}.mbox" }
 
-// A copy of the latest compaction's record, for a mailbox that's left without one.
-pub fn Mailbox.record_path(self) -> Text { ".{@department}.last" }
-
 // Opens a folder of data about this mailbox, and makes it unless the department is a typo.
 pub fn Mailbox.open_side_folder(self, path: Str) -> io.Folder {
   if not @room.exists(@path()) { fail @room.error(@path(), :missing) }
   @room.make_folders(path)
   @room.subfolder(path)
+}
+
+// The caller has to sync the file first. A durable rename would do that too, but it skips a file
+// that it can't open again.
+pub fn Mailbox.rename_in_room(self, from: Str, to: Str) {
+  claim never uses files except [io.Folder.rename, io.Folder.sync]
+  claim before io.Folder.rename(folder, name, new_name, _, into) {
+    identical(folder, @room) and name == from and new_name == to and into is none
+  }
+
+  claim if succeeds {
+    io.Folder.rename returned _
+      and after io.Folder.rename(_, _, _, _, _) returned _ { io.Folder.sync(@room, "") returned _ }
+  }
+
+  @room.rename(from, to, durable: false)
+  @room.sync()
 }
 
 // Waits for the right to append, and keeps it until the result is dropped. If the file is replaced
@@ -96,9 +111,9 @@ pub fn Mailbox.last_number(self, file: io.File, size: Size) -> Size {
 
   // It always asks the saved record and the history too, and is no lower than what they answer.
   claim if succeeds {
-    Mailbox.saved_number(self) called
+    saved_record.number(self) called
       and history.last_numbers(self) called
-      and (every Mailbox.saved_number(_) returned saved { (saved else 0) <= result })
+      and (every saved_record.number(_) returned saved { (saved else 0) <= result })
       and every history.last_numbers(_) returned named {
         named.committed <= result and named.uncommitted <= result
       }
@@ -108,7 +123,7 @@ pub fn Mailbox.last_number(self, file: io.File, size: Size) -> Size {
   unreadable_bytes = size - (last?.end else 0)
 
   // Not everyone who delivers may read those two, so it does without one that's only a safeguard.
-  saved = @saved_number() catch e {
+  saved = saved_record.number(self) catch e {
     if last is none or not is_out_of_reach(e) { fail e }
     none
   }
@@ -132,8 +147,8 @@ pub fn Mailbox.last_number(self, file: io.File, size: Size) -> Size {
 // Fails if the mailbox is empty, and all that's left of its numbers is a damaged record.
 pub fn Mailbox.next_number(self, file: io.File, size: Size) -> Size {
   last = @last_number(file, size)
-  if last == 0 and @room.exists(@record_path()) and @saved_number() is none {
-    fail DamagedRecord { path: @record_path() }
+  if last == 0 and saved_record.exists(self) and saved_record.number(self) is none {
+    fail DamagedRecord { path: saved_record.path(self) }
   }
 
   Size.of(last + 1) else fail file.error(:too_large)
@@ -142,12 +157,6 @@ pub fn Mailbox.next_number(self, file: io.File, size: Size) -> Size {
 // Unlike a failing disk, these would stop every later command too.
 fn is_out_of_reach(failure: io.Error) -> Bool {
   failure.reason is :denied | :link | :is_folder | :not_folder | :not_file
-}
-
-// Returns none if the saved record is missing or damaged.
-fn Mailbox.saved_number(self) -> Size? {
-  saved = @room.read(@record_path()) catch io.Error { reason: :missing, .. } { return none }
-  message.decode(saved)?.header.number
 }
 
 // Each message in the text may have used two numbers: its own, and one that it skipped by rounding
