@@ -21,13 +21,19 @@ pub data Report {
   is_emptied: Bool = false,
 }
 
-// The new mailbox. It stands for the snapshot, and then for the arrivals as far as `copied_to`.
-type Draft {
-  file: read io.File,
-  snapshot_size: Size,
-  copied_to: Size? = none,
-  caught_up: Tally = Tally {},
+// A compaction that has sorted its snapshot into the staged files, and has yet to swap. `record` is
+// the next saved record, if there's to be one.
+type Run {
+  box: read Mailbox,
+  folder: read History,
+  snapshot: read Snapshot,
+  staged: read Staged,
+  record: io.File?,
+  keeps_nothing: Bool,
 }
+
+// What has arrived since the snapshot, and been added to the draft as far as offset `copied_to`.
+type Arrivals { copied_to: Size? = none, tally: Tally = Tally {} }
 
 // It locks once it's this close behind, or after this many tries if deliveries keep outrunning it.
 const close_behind_bytes = 64 << 10
@@ -53,7 +59,7 @@ pub fn compact(box: Mailbox, retires_unreadable: Bool) -> Report {
   // The report says that the mailbox was emptied just if the draft that replaced it was cleared.
   claim if succeeds {
     if result.is_emptied {
-      clear returned _ and Draft.lock_and_swap returned true
+      clear returned _ and Run.lock_and_swap returned true
     } else {
       clear never called
     }
@@ -107,16 +113,16 @@ fn rewrite(box: Mailbox, folder: History, snapshot: Snapshot, plan: Plan) -> Rep
     saved_record.stage,
     io.File.sync,
     Mailbox.settled_size,
-    Draft.catch_up,
-    Draft.lock_and_swap,
+    Run.catch_up,
+    Run.lock_and_swap,
     io.File.unlock,
   ]
 
   // It swaps the staged draft for the file that it read, once what's retired is on the disk.
-  claim before Draft.lock_and_swap(draft, _, source) {
-    identical(source, snapshot.file)
+  claim before Run.lock_and_swap(swapping, _) {
+    identical(swapping.snapshot.file, snapshot.file)
       and any History.stage(_, _, _) returned files {
-        identical(draft.file, files.draft)
+        identical(swapping.staged.draft, files.draft)
           and copying.sort_into(files, snapshot) returned _
           and after copying.sort_into(_, _, _) returned _ { io.File.sync(files.pending) returned _ }
       }
@@ -192,64 +198,58 @@ fn rewrite(box: Mailbox, folder: History, snapshot: Snapshot, plan: Plan) -> Rep
   saves_record = keeps_nothing or saved_record.exists(box)
   record = if saves_record { some(saved_record.stage(box, through, staged.path)) } else { none }
 
-  var draft = Draft { file: staged.draft, snapshot_size: snapshot.size }
-  draft.get_close(box, snapshot.file)
-  is_emptied = draft.lock_and_swap(box, snapshot.file, folder, staged, record, keeps_nothing)
+  run = Run { box, folder, snapshot, staged, record, keeps_nothing }
+  var arrivals = run.get_close()
+  is_emptied = run.lock_and_swap(edit arrivals)
   snapshot.file.unlock()
-  Report { kept, retired, caught_up: draft.caught_up, history_path: staged.path, is_emptied }
+  Report { kept, retired, caught_up: arrivals.tally, history_path: staged.path, is_emptied }
 }
 
-fn Draft.get_close(edit self, box: Mailbox, source: io.File) {
-  require @copied_to is none
-
+// Copies arrivals without the lock, so that little is left to copy under it.
+fn Run.get_close(self) -> Arrivals {
   // It copies nothing that a writer could still take back, and holds no lock as it copies.
   claim before copying.append_to(_, file, _, end, _) {
     Mailbox.settled_size(_, file) returned end and holds_no_file_lock()
   }
 
+  var arrivals = Arrivals {}
   for _ in 0..max_unlocked_rounds {
-    invariant if @copied_to is some(at) {
+    invariant if arrivals.copied_to is some(at) {
       last copying.append_to(end: reached) returned _ and reached == at
     } else {
       copying.append_to never called
     }
 
-    invariant if @caught_up == (Tally {}) { has_found_no_arrival(source) }
+    invariant if arrivals.tally == (Tally {}) { has_found_no_arrival(@snapshot.file) }
 
-    size = box.settled_size(source)
-    if size - (@copied_to else @snapshot_size) <= close_behind_bytes { return }
-    @catch_up(source, size)
-    @file.sync()
+    size = @box.settled_size(@snapshot.file)
+    if size - (arrivals.copied_to else @snapshot.size) <= close_behind_bytes { break }
+    @catch_up(edit arrivals, size)
+    @staged.draft.sync()
   }
+
+  arrivals
 }
 
-fn Draft.catch_up(edit self, source: io.File, size: Size) {
+fn Run.catch_up(self, edit arrivals: Arrivals, size: Size) {
   claim never uses files except [entries.start_of_arrivals, copying.append_to]
-  claim identical(@file, old @file), copying.append_to.calls.size <= 1
+  claim copying.append_to.calls.size <= 1
   claim if succeeds {
-    copying.append_to(@file, source, _, size) returned _ and @copied_to == size
+    copying.append_to(@staged.draft, @snapshot.file, _, size) returned _
+      and arrivals.copied_to == size
   }
 
-  start = @copied_to else entries.start_of_arrivals(source, @snapshot_size, size)
-  copying.append_to(@file, source, start, size, edit @caught_up)
-  @copied_to = size
+  start = arrivals.copied_to else entries.start_of_arrivals(@snapshot.file, @snapshot.size, size)
+  copying.append_to(@staged.draft, @snapshot.file, start, size, edit arrivals.tally)
+  arrivals.copied_to = size
 }
 
-// A shared lock is enough to keep writers out. Those who wait for it hold the old file open, and
-// move to the new one in `Mailbox.take_turn`. Returns whether the new mailbox is empty.
-fn Draft.lock_and_swap(
-  edit self,
-  box: Mailbox,
-  source: io.File,
-  folder: History,
-  staged: Staged,
-  record: io.File?,
-  keeps_nothing: Bool,
-) -> Bool {
+// All that a compaction does while it keeps writers out. Returns whether the new mailbox is empty.
+fn Run.lock_and_swap(self, edit arrivals: Arrivals) -> Bool {
   claim never uses files except [
     files.read,
     io.File.lock,
-    Draft.catch_up,
+    Run.catch_up,
     permissions.give,
     saved_record.publish,
     clear,
@@ -258,55 +258,70 @@ fn Draft.lock_and_swap(
   ]
 
   // It looks at the mailbox only under that file's own lock, which it never lets go of.
-  claim before io.File.size(_) { io.File.lock(source) returned _ }
-  claim before Mailbox.is_current(_, _) { io.File.lock(source) returned _ }
+  claim before io.File.size(_) { io.File.lock(@snapshot.file) returned _ }
+  claim before Mailbox.is_current(_, _) { io.File.lock(@snapshot.file) returned _ }
   claim io.File.lock.calls.size <= 1, io.File.unlock never called
 
   // The draft takes the mailbox's name only once the last arrivals are in it, and on the disk.
   claim before replace_mailbox(_) {
     (any io.File.size(file) returned size {
-      identical(file, source) and Draft.catch_up(_, source, size) returned _
-    }) and after Draft.catch_up(_, _, _) returned _ { io.File.sync(old @file) returned _ }
+      identical(file, @snapshot.file) and Run.catch_up(self, _, size) returned _
+    }) and after Run.catch_up(_, _, _) returned _ { io.File.sync(@staged.draft) returned _ }
   }
 
   // If the draft is cleared, that comes after the last arrivals, and is on the disk by the swap.
   claim before clear(file) {
-    identical(file, old @file) and Draft.catch_up returned _ and replace_mailbox never called
+    identical(file, @staged.draft) and Run.catch_up returned _ and replace_mailbox never called
   }
 
-  claim before Draft.catch_up(_, _, _) { clear never called }
+  claim before Run.catch_up(_, _, _) { clear never called }
   claim before replace_mailbox(_) {
     after clear(file) returned _ { io.File.sync(file) returned _ }
   }
 
   // It replaces no other file than the one that it locked.
   claim before replace_mailbox(replaced) {
-    identical(replaced, box) and Mailbox.is_current(box, source) returned true
+    identical(replaced, @box) and Mailbox.is_current(@box, @snapshot.file) returned true
   }
 
   claim if succeeds { replace_mailbox returned _ }
 
-  source.lock(box.wait, shared: true)
-  @catch_up(source, source.size())
-
-  // The mailbox's group or mode may have changed during the copy. The saved record has waited until
-  // now, so that a run that can't follow such a change leaves it as it was.
-  permissions.give(staged.pending, source)
-  if record is some(file) {
-    permissions.give(file, source)
-    saved_record.publish(box)
-  }
+  // A shared lock is enough to keep writers out. Those who wait for it hold the old file open, and
+  // move to the new one in `Mailbox.take_turn`.
+  @snapshot.file.lock(@box.wait, shared: true)
+  @catch_up(edit arrivals, @snapshot.file.size())
 
   // Only now is it known that nothing has arrived, so that the draft has just its record.
-  is_emptied = keeps_nothing and @caught_up == (Tally {})
-  if is_emptied { clear(@file) }
-  permissions.give(@file, source)
+  is_emptied = @keeps_nothing and arrivals.tally == (Tally {})
 
-  @file.sync()
-  if not box.is_current(source) { fail source.error(:changed) }
-  if not folder.has_pending(staged) { fail staged.pending.error(:missing) }
-  replace_mailbox(box)
+  // The saved record has to be in place before the draft loses its own.
+  @finish_history_and_record()
+  @finish_draft(is_emptied)
+  @check_nothing_has_moved()
+  replace_mailbox(@box)
   is_emptied
+}
+
+// The mailbox's group or mode may have changed during the copy. The saved record is published last,
+// so that a run that can't follow such a change leaves the old one as it was.
+fn Run.finish_history_and_record(self) {
+  permissions.give(@staged.pending, @snapshot.file)
+  if @record is some(file) {
+    permissions.give(file, @snapshot.file)
+    saved_record.publish(@box)
+  }
+}
+
+fn Run.finish_draft(self, is_emptied: Bool) {
+  if is_emptied { clear(@staged.draft) }
+  permissions.give(@staged.draft, @snapshot.file)
+  @staged.draft.sync()
+}
+
+// Someone who takes no lock may have replaced the mailbox, or cleared the history folder.
+fn Run.check_nothing_has_moved(self) {
+  if not @box.is_current(@snapshot.file) { fail @snapshot.file.error(:changed) }
+  if not @folder.has_pending(@staged) { fail @staged.pending.error(:missing) }
 }
 
 fn replace_mailbox(box: Mailbox) {
