@@ -15,7 +15,12 @@ pub type Scan { pub readonly file: read io.File, pub readonly at: Size, cursor: 
 
 pub data Found { header: Header, at: Size, end: Size }
 
-const first_window_bytes = 8192
+// `highest_near` is the highest number among the messages that start in the last `tail_bytes`,
+// or 0. It's above the last message's only if a repair has left them out of order.
+pub data Tail { last: Found? = none, highest_near: Size = 0 }
+
+// README.md promises that a delivery goes by the numbers in the last 8 KiB.
+const tail_bytes = 8 << 10
 
 pub fn Entry.size(self) -> Size { @end - @at }
 
@@ -146,74 +151,68 @@ pub spec fn Found.is_in(self, contents: [u8]) -> Bool {
     and every inner in @at + 1..@end { message_at(contents, inner) is none }
 }
 
-// Finds the last message before `end` whose number is at most `highest`, reading little more than
-// what follows it.
-pub fn find_last(file: io.File, end: Size, highest: Int = Int.max_value()) -> Found? {
+// Looks for the last message before `end`, and passes over any whose number is above `up_to`. It
+// reads little more than what follows that message.
+pub fn read_tail(file: io.File, end: Size, up_to: Int = Int.max_value()) -> Tail {
   claim never uses files except [files.read]
   claim every contents: List<u8> {
     if succeeds and contents.size == end and reads_as(file, contents) {
-      is_last(result, contents, 0, end, highest)
+      is_last(result.last, contents, 0, end, up_to)
     }
   }
 
-  var window = first_window_bytes
-  loop {
-    from = max(end - window, 0)
-    last = find_last_in_window(file, from, end, highest)
-    if last is not none or from == 0 { return last }
+  var window = tail_bytes
+  var tail = search_window(file, max(end - window, 0), end, up_to)
+
+  // A wider window only serves to find the last message, and doesn't change `highest_near`.
+  while tail.last is none and window < end {
     window *= 2
+    tail.last = search_window(file, max(end - window, 0), end, up_to).last
   }
+
+  tail
 }
 
-fn find_last_in_window(file: io.File, from: Size, end: Size, highest: Int) -> Found? {
+fn search_window(file: io.File, from: Size, end: Size, up_to: Int) -> Tail {
   spec start = if from == 0 { 0 } else { from + 1 }
   claim every contents: List<u8> {
     if succeeds and contents.size == end and reads_as(file, contents) {
-      is_last(result, contents, start, end, highest)
+      is_last(result.last, contents, start, end, up_to)
     }
   }
 
-  var last: Found? = none, scan = Scan(file, from, end)
+  var tail = Tail {}, scan = Scan(file, from, end)
   while scan.next() is some(entry) {
-    invariant identical(scan.file, file) and scan.at >= from and (scan.at > from or last is none)
+    invariant identical(scan.file, file)
+      and scan.at >= from
+      and (scan.at > from or tail.last is none)
     invariant every contents: List<u8> {
       if contents.size == end and reads_as(file, contents) {
         scan.follows(contents)
           and (scan.at == from or is_boundary(contents, scan.at))
-          and is_last(last, contents, start, scan.at, highest)
+          and is_last(tail.last, contents, start, scan.at, up_to)
       }
     }
 
     if entry.surely_starts_a_line(from)
         and entry.header() is some(header)
-        and header.number <= highest {
-      last = Found { header, at: entry.at, end: entry.end }
+        and header.number <= up_to {
+      tail.last = Found { header, at: entry.at, end: entry.end }
+      tail.highest_near = max(tail.highest_near, header.number)
     }
   }
 
-  last
-}
-
-// The highest number among the messages that start close to `end`, or 0. It's the last one's unless
-// a repair has left them out of order.
-pub fn highest_near(file: io.File, end: Size) -> Size {
-  from = max(end - first_window_bytes, 0)
-  var highest: Size = 0, scan = Scan(file, from, end)
-  while scan.next() is some(entry) {
-    if entry.surely_starts_a_line(from) { highest = max(highest, entry.header()?.number else 0) }
-  }
-
-  highest
+  tail
 }
 
 // A window may open just after the '>' of a message that's quoted in another's body.
 fn Entry.surely_starts_a_line(self, window_at: Size) -> Bool { @at == 0 or @at > window_at }
 
-spec fn is_last(last: Found?, contents: [u8], start: Int, end: Int, highest: Int) -> Bool {
-  found = last else return are_above(contents, start, end, highest)
+spec fn is_last(last: Found?, contents: [u8], start: Int, end: Int, up_to: Int) -> Bool {
+  found = last else return are_above(contents, start, end, up_to)
   found.is_in(contents)
-    and found.header.number <= highest
-    and are_above(contents, found.end, end, highest)
+    and found.header.number <= up_to
+    and are_above(contents, found.end, end, up_to)
 }
 
 // What to write at `end` so that a separator can follow. A crash may have left half a line there.

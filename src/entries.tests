@@ -67,25 +67,29 @@ test "a file that has been cut is reported" {
   expect scan.next() fails io.Error { reason: :changed, .. }
 }
 
-test "find_last looks past a long message" {
+test "the search for the last message looks past a long message" {
   first = notice(1, "")
-  contents = first + notice(2, "x".repeat(3 * first_window_bytes))
+  contents = first + notice(2, "x".repeat(3 * tail_bytes))
   file = file_of(contents)
-  expect find_last(file, contents.size)?.end == contents.size
-  expect find_last(file, contents.size, highest: 1)?.end == first.size
-  expect find_last(file, contents.size, highest: 0) is none
+  expect read_tail(file, contents.size).last?.end == contents.size
+  expect read_tail(file, contents.size, up_to: 1).last?.end == first.size
+  expect read_tail(file, contents.size, up_to: 0).last is none
 }
 
-test "find_last isn't fooled by a quoted message at the edge of its window" {
+test "a quoted message at the edge of the tail is neither the last nor the highest" {
   forged = notice(99, "")
-  contents = notice(1, concat([forged, "x".repeat(first_window_bytes - forged.size - 2)]))
-  expect contents.last_items(first_window_bytes).starts_with(forged)
-  expect find_last(file_of(contents), contents.size)?.header.number == 1
+  contents = notice(1, concat([forged, "x".repeat(tail_bytes - forged.size - 2)]))
+  expect contents.last_items(tail_bytes).starts_with(forged)
+  tail = read_tail(file_of(contents), contents.size)
+  expect tail.last?.header.number == 1 and tail.highest_near == 0
 }
 
-test "highest_near isn't fooled by a quoted message at the edge of its window" {
-  forged = notice(99, "")
-  contents = notice(1, concat([forged, "x".repeat(first_window_bytes - forged.size - 2)]))
-  expect contents.last_items(first_window_bytes).starts_with(forged)
-  expect highest_near(file_of(contents), contents.size) == 0
+test "a number that's out of order counts if it starts less than 8 KiB from the end" {
+  distance = each(8191, 8192)
+  repaired = notice(43, "")
+  filler = distance - repaired.size - notice(8, "x".repeat(1000)).size + 1000
+  contents = concat([notice(1, ""), repaired, notice(8, "x".repeat(filler))])
+  expect contents.last_items(distance).starts_with(repaired)
+  expect read_tail(file_of(contents), contents.size).highest_near
+    == if distance < 8192 { 43 } else { 8 }
 }

@@ -119,7 +119,8 @@ pub fn Mailbox.last_number(self, file: io.File, size: Size) -> Size {
       }
   }
 
-  last = entries.find_last(file, size)
+  tail = entries.read_tail(file, size)
+  last = tail.last
   unreadable_bytes = size - (last?.end else 0)
 
   // Not everyone who delivers may read those two, so it does without one that's only a safeguard.
@@ -135,7 +136,7 @@ pub fn Mailbox.last_number(self, file: io.File, size: Size) -> Size {
     LastNumbers {}
   }
 
-  own = max(last?.header.number else 0, entries.highest_near(file, size))
+  own = max(last?.header.number else 0, tail.highest_near)
   known = max(own, max(saved else 0, named.committed))
   skipped_to = Size.of(known + numbers_hidden_in(unreadable_bytes)) else fail file.error(:too_large)
 

@@ -177,7 +177,7 @@ fn offset_after(snapshot: Snapshot, place: Size) -> Size? {
   }
 
   if place == 0 or snapshot.size == 0 { return 0 }
-  seen = entries.find_last(snapshot.file, snapshot.size, highest: place)
+  seen = entries.read_tail(snapshot.file, snapshot.size, up_to: place).last
   offset = seen?.end else 0
   if offset == snapshot.size and seen?.header.number != place { none } else { offset }
 }
