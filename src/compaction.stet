@@ -7,6 +7,7 @@ import ./copying { Plan, has_only_records, has_nothing_to_keep }
 import ./entries { are_at_most, header_at, numbers_rise }
 import ./history { History, Staged }
 import ./mailbox { Mailbox, Snapshot, holds_no_file_lock }
+import ./numbering
 import ./permissions { were_seen_to_match }
 import ./pieces { reads_as }
 import ./saved_record
@@ -184,7 +185,7 @@ fn rewrite(box: Mailbox, folder: History, snapshot: Snapshot, plan: Plan) -> Rep
     }
   }
 
-  through = max(box.last_number(snapshot.file, snapshot.size), plan.survey.highest)
+  through = numbering.for_record(box, snapshot, plan.survey)
   staged = folder.stage(box, through)
   permissions.give(staged.draft, snapshot.file)  // If it can't, there's no point in copying.
   (kept, retired) = copying.sort_into(staged, snapshot, plan)

@@ -4,6 +4,7 @@ import ./collector { Collector }
 import ./entries { Scan, are_at_most, numbers_rise }
 import ./mailbox { Mailbox }
 import ./message { Event, Header, Parcel }
+import ./numbering
 import ./pieces { reads_as }
 import ./shelf { Shelf }
 
@@ -84,12 +85,13 @@ fn append(box: Mailbox, take turn: io.Appender, event: Event, body: [u8]) -> Hea
 
   // It's above what the room's other files show as used, too.
   claim if succeeds {
-    any Mailbox.last_number(asked, _, _) returned used {
-      identical(asked, box) and used < result.number
+    any numbering.find_used(asked, _, _) returned used {
+      identical(asked, box) and used.last < result.number
     }
   }
 
-  header = Header { number: box.next_number(turn.file, turn.size), sent: Clock.now(), event }
+  number = numbering.for_message(box, turn.file, turn.size)
+  header = Header { number, sent: Clock.now(), event }
   line_break = entries.missing_line_break(turn.file, turn.size)
   turn.add(concat([line_break, message.encode(header, body)]))
   turn.sync()

@@ -4,11 +4,8 @@
 // that it had between two writers' turns never change, and can be read without the lock.
 import crc
 import io
-import ./entries { Scan, are_at_most, is_boundary, numbers_rise }
-import ./history { LastNumbers }
-import ./message
+import ./entries { Scan, is_boundary }
 import ./pieces { reads_as }
-import ./saved_record
 import ./shelf { Shelf }
 import ./tally { Tally }
 
@@ -27,8 +24,6 @@ pub data Snapshot { file: io.File, size: Size }
 
 // What a pass over a whole snapshot found, and a checksum of the bytes that it read.
 pub data Survey { shelf: Shelf, tally: Tally = Tally {}, highest: Size = 0, checksum: u32 = 0 }
-
-pub data DamagedRecord { path: Text }
 
 fn is_name(text: Str) -> Bool {
   not text.is_empty()
@@ -96,80 +91,6 @@ pub fn Mailbox.settled_size(self, file: io.File) -> Size {
 
 pub spec fn holds_no_file_lock() -> Bool {
   after io.File.lock(file, _, _) returned _ { io.File.unlock(file) returned _ }
-}
-
-// The highest number that may have been used, going by the file's first `size` bytes, the saved
-// record and the history's names. Any of them may be behind, after an edit or a restore. Unreadable
-// text at the file's end may once have been messages, so it counts too.
-pub fn Mailbox.last_number(self, file: io.File, size: Size) -> Size {
-  claim never uses files except [files.read]
-  claim every contents: List<u8> {
-    if succeeds and contents.size == size and reads_as(file, contents) and numbers_rise(contents) {
-      are_at_most(contents, result)
-    }
-  }
-
-  // It always asks the saved record and the history too, and is no lower than what they answer.
-  claim if succeeds {
-    saved_record.number(self) called
-      and history.last_numbers(self) called
-      and (every saved_record.number(_) returned saved { (saved else 0) <= result })
-      and every history.last_numbers(_) returned named {
-        named.committed <= result and named.uncommitted <= result
-      }
-  }
-
-  tail = entries.read_tail(file, size)
-  last = tail.last
-  unreadable_bytes = size - (last?.end else 0)
-
-  // Not everyone who delivers may read those two, so it does without one that's only a safeguard.
-  saved = saved_record.number(self) catch e {
-    if last is none or not is_out_of_reach(e) { fail e }
-    none
-  }
-
-  // Unreadable text may have been a compaction's record, which stood for all the retired numbers.
-  needs_history = unreadable_bytes > 0 or (last is none and saved is none)
-  named = history.last_numbers(self) catch e {
-    if needs_history or not is_out_of_reach(e) { fail e }
-    LastNumbers {}
-  }
-
-  own = max(last?.header.number else 0, tail.highest_near)
-  known = max(own, max(saved else 0, named.committed))
-  skipped_to = Size.of(known + numbers_hidden_in(unreadable_bytes)) else fail file.error(:too_large)
-
-  // Nothing skips ahead from an uncommitted run's number, since its file is going to be discarded.
-  // If that message were then damaged, its number would no longer be covered.
-  max(skipped_to, named.uncommitted)
-}
-
-// Fails if the mailbox is empty, and all that's left of its numbers is a damaged record.
-pub fn Mailbox.next_number(self, file: io.File, size: Size) -> Size {
-  last = @last_number(file, size)
-  if last == 0 and saved_record.exists(self) and saved_record.number(self) is none {
-    fail DamagedRecord { path: saved_record.path(self) }
-  }
-
-  Size.of(last + 1) else fail file.error(:too_large)
-}
-
-// Unlike a failing disk, these would stop every later command too.
-fn is_out_of_reach(failure: io.Error) -> Bool {
-  failure.reason is :denied | :link | :is_folder | :not_folder | :not_file
-}
-
-// Each message in the text may have used two numbers: its own, and one that it skipped by rounding
-// up for unreadable text before it.
-fn numbers_hidden_in(unreadable_bytes: Size) -> Size {
-  unreadable_bytes.ceil_div(message.min_bytes / 2)
-}
-
-// If a message that skipped ahead is damaged in its turn, its number is still covered.
-pub proof fn skipped_numbers_add_up(before: Size, message_bytes: Size, after: Size, total: Size) {
-  require message_bytes >= message.min_bytes, total == before + message_bytes + after
-  claim numbers_hidden_in(total) >= numbers_hidden_in(before) + 1 + numbers_hidden_in(after)
 }
 
 pub spec fn Snapshot.holds(self, contents: [u8]) -> Bool {

@@ -12,6 +12,7 @@ import ./display
 import ./lookup
 import ./mailbox { Department, Mailbox, Name }
 import ./message { Header, Parcel }
+import ./numbering
 import ./permissions
 import ./readers
 import ./search { Period }
@@ -140,7 +141,7 @@ pub fn main() -> u8 {
         exit_failed,
         "mailroom: {e.path} isn't a place in this mailbox; remove it to read from the start",
       )
-      mailbox.DamagedRecord(e) => io.report(
+      numbering.DamagedRecord(e) => io.report(
         exit_failed,
         "mailroom: {e.path} is damaged, and nothing else gives the last number that was used",
       )

@@ -216,12 +216,12 @@ table Contents | number: Int | is_torn: Bool {
   torn         | 20          | true
 }
 
-table Saved | number: Int {
-  missing   | 0
-  damaged   | 0
-  denied    | 0
-  behind    | 10
-  ahead     | 30
+table Record | number: Int {
+  missing    | 0
+  damaged    | 0
+  denied     | 0
+  behind     | 10
+  ahead      | 30
 }
 
 table Named | number: Int {
@@ -235,7 +235,7 @@ table Named | number: Int {
   unswapped | 40
 }
 
-fn make_room(contents: Contents, saved: Saved, named: Named) {
+fn make_room(contents: Contents, saved: Record, named: Named) {
   whole = if contents.number > 0 { encoded(contents.number, :notice("A")) } else { [] }
   write_file("sales.mbox", concat([whole, if contents.is_torn { "Fro" } else { "" }]))
   match saved {
@@ -264,7 +264,7 @@ fn make_room(contents: Contents, saved: Saved, named: Named) {
 }
 
 // The file that a delivery can't do without, if there is one.
-fn lacking(contents: Contents, saved: Saved, named: Named) -> Str? {
+fn lacking(contents: Contents, saved: Record, named: Named) -> Str? {
   if contents == :intact { return none }
   if contents.number == 0 and saved == :denied { return ".sales.last" }
   if named == :denied and (contents.is_torn or saved.number == 0) { return "history/sales" }
@@ -274,7 +274,7 @@ fn lacking(contents: Contents, saved: Saved, named: Named) -> Str? {
 
 test "whatever the room's files show as used, the next number and a reader go on from it"
     with scenarios {
-  (contents, saved, named) = (each(Contents.all), each(Saved.all), each(Named.all))
+  (contents, saved, named) = (each(Contents.all), each(Record.all), each(Named.all))
   with_mailroom(() => {
     make_room(contents, saved, named)
     if lacking(contents, saved, named) is some(path) {
@@ -335,6 +335,16 @@ test "numbers go on from a record just before the last message, if that's higher
   with_mailroom(() => {
     write_file("sales.mbox", concat([crate_notice, record_of_43, encoded(8, :notice("A"))]))
     expect output_of("deliver sales C", "A box\n") == "#44 Parcel C has arrived\n"
+  })
+}
+
+test "numbers don't start again beside a saved record that can't be read" with scenarios {
+  with_mailroom(() => {
+    write_file("sales.mbox", encoded(0, :notice("A")))
+    write_file(".sales.last", record_of_43)
+    main_host().edit_disk(disk => disk.denied = [".sales.last"])
+    expect run_command("deliver sales B")
+      == CommandResult { exit_code: 1, stderr: "mailroom: \".sales.last\": access is denied\n" }
   })
 }
 

@@ -7,6 +7,7 @@ import ./display
 import ./entries { Scan, are_above, are_at_most, header_at, is_boundary, message_at, numbers_rise }
 import ./mailbox { Mailbox, Name, Snapshot }
 import ./message { Message }
+import ./numbering
 
 // The place isn't a number, or is above the last that's known to have been used.
 pub data LostPlace { path: Text }
@@ -48,7 +49,7 @@ pub fn print_unread(box: Mailbox, reader: Name) -> Size {
       if outcome is some(progress) {
         progress.reached == place or io.Folder.save(durable: true) returned _
       } else {
-        any Mailbox.last_number(_, _, _) returned used { place <= used }
+        any numbering.find_used(_, _, _) returned used { place <= used.last }
       }
     }
   }
@@ -70,7 +71,9 @@ pub fn print_unread(box: Mailbox, reader: Name) -> Size {
     folder.save(place_file, "{progress.reached}\n")
   } else if shown is none or progress.unreadable_bytes > 0 or (snapshot.size == 0 and place > 0) {
     // No message vouches for the place, and the next one has to come after it.
-    if place > box.last_number(snapshot.file, snapshot.size) { fail lost_place(folder) }
+    if place > numbering.find_used(box, snapshot.file, snapshot.size).last {
+      fail lost_place(folder)
+    }
   }
 
   progress.unreadable_bytes

@@ -7,16 +7,19 @@ import ./copying { add_record }
 import ./mailbox { Mailbox }
 import ./message
 
+// `read` fails if the file is out of reach. That case is for a caller that goes on without it.
+pub type Saved = intact(number: Size) | missing | damaged | out_of_reach(io.Error)
+
 pub fn path(box: Mailbox) -> Text { ".{box.department}.last" }
 
 fn staged_path(box: Mailbox) -> Text { ".{box.department}.next" }
 
 pub fn exists(box: Mailbox) -> Bool { box.room.exists(path(box)) }
 
-// Returns none if it's missing or damaged.
-pub fn number(box: Mailbox) -> Size? {
-  saved = box.room.read(path(box)) catch io.Error { reason: :missing, .. } { return none }
-  message.decode(saved)?.header.number
+pub fn read(box: Mailbox) -> Saved {
+  bytes = box.room.read(path(box)) catch io.Error { reason: :missing, .. } { return :missing }
+  record = message.decode(bytes) else return :damaged
+  :intact(record.header.number)
 }
 
 pub fn stage(box: Mailbox, through: Size, history_path: Str) -> io.File {
