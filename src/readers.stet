@@ -69,14 +69,26 @@ pub fn print_unread(box: Mailbox, reader: Name) -> Size {
     snapshot.file.sync()
     box.room.sync()
     folder.save(place_file, "{progress.reached}\n")
-  } else if shown is none or progress.unreadable_bytes > 0 or (snapshot.size == 0 and place > 0) {
-    // No message vouches for the place, and the next one has to come after it.
+  } else if is_in_doubt(place, snapshot, shown) {
+    // The next message has to come after the place, or this reader would miss it.
     if place > numbering.find_used(box, snapshot.file, snapshot.size).last {
       fail lost_place(folder)
     }
   }
 
   progress.unreadable_bytes
+}
+
+// Whether no message in the mailbox vouches for a place that a read hasn't moved.
+fn is_in_doubt(place: Size, snapshot: Snapshot, shown: Progress?) -> Bool {
+  // The mailbox's last message is below the place, as it may be after a repair or a restore.
+  progress = shown else return true
+
+  // The mailbox ends in unreadable text, which may or may not have reached the place.
+  if progress.unreadable_bytes > 0 { return true }
+
+  // The mailbox has been emptied since this reader was shown something.
+  snapshot.size == 0 and place > 0
 }
 
 // Returns none if the mailbox never got as far as `place`. An empty one can't tell.
