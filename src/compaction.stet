@@ -322,7 +322,7 @@ fn Run.finish_draft(self, is_emptied: Bool) {
 // Someone who takes no lock may have replaced the mailbox, or cleared the history folder.
 fn Run.check_nothing_has_moved(self) {
   if not @box.is_current(@snapshot.file) { fail @snapshot.file.error(:changed) }
-  if not @folder.has_pending(@staged) { fail @staged.pending.error(:missing) }
+  if not @folder.still_holds(@staged) { fail @staged.pending.error(:missing) }
 }
 
 fn replace_mailbox(box: Mailbox) {

@@ -11,8 +11,12 @@ import ./message
 // folder may be archived at any time, and its lock goes with it.
 pub type History { folder: io.Folder, folder_lock: io.Lock, draft_lock: io.Lock }
 
-// `path` is where `pending` will be once it's published.
-pub data Staged { draft: io.File, pending: io.File, path: Text }
+// `pending_name` is that file's name in the folder, and `path` is where it will be once it's
+// published.
+pub data Staged { draft: io.File, pending: io.File, pending_name: Text, path: Text }
+
+// All that's in the folder, as paths from the room. No compaction gives the names in `stray`.
+pub data Listing { published: List<Text> = [], pending: List<Text> = [], stray: List<Text> = [] }
 
 // A file in the folder. Its `run` counts from 1, and that run saw messages up to number `through`.
 data Batch { run: Size, through: Size }
@@ -20,15 +24,13 @@ data Batch { run: Size, through: Size }
 // The highest message numbers in the files' names, or 0. An uncommitted run hasn't swapped.
 pub data LastNumbers { committed: Size = 0, uncommitted: Size = 0 }
 
-pub const pending_suffix = ".pending"
+const pending_suffix = ".pending"
 
 fn folder_path(box: Mailbox) -> Text { "history/{box.department}" }
 
 pub fn draft_path(box: Mailbox) -> Text { ".{box.department}.draft" }
 
 fn draft_lock_path(box: Mailbox) -> Text { ".{box.department}.lock" }
-
-fn last_name(path: Str) -> Str { path.cut_last('/').1 else path }
 
 fn Batch.file_name(self) -> Text { "{@run.zero_pad(6)}-through-{@through}.mbox" }
 
@@ -41,18 +43,29 @@ fn parse_batch(name: Str) -> Batch? {
 
 fn parse_pending(name: Str) -> Batch? { parse_batch(try name.strip_suffix(pending_suffix)) }
 
-fn batches(names: [Text]) -> List<Batch> { names.filter_map(name => parse_batch(name)) }
+// What a pending file's name or path becomes once it's published.
+pub fn once_published(pending: Str) -> Str { pending.trim_suffix(pending_suffix) }
 
-// Whether a compaction could have given the file its name, pending or published.
-pub fn is_batch(path: Str) -> Bool {
-  parse_batch(last_name(path).trim_suffix(pending_suffix)) is not none
+// There's no folder until the first compaction, and it may have been archived since.
+fn list_names(box: Mailbox) -> List<Text> {
+  box.room.list_names(folder_path(box)) catch io.Error { reason: :missing, .. } { [] }
 }
 
-// All that's in the folder, as paths from the room.
-pub fn list_paths(box: Mailbox) -> List<Text> {
+pub fn list(box: Mailbox) -> Listing {
   folder = folder_path(box)
-  names = box.room.list_names(folder) catch io.Error { reason: :missing, .. } { return [] }
-  names.map(name => "{folder}/{name}")
+  var listing = Listing {}
+  for name in list_names(box) {
+    path = "{folder}/{name}"
+    if parse_batch(name) is not none {
+      listing.published.push(path)
+    } else if parse_pending(name) is not none {
+      listing.pending.push(path)
+    } else {
+      listing.stray.push(path)
+    }
+  }
+
+  listing
 }
 
 pub fn last_numbers(box: Mailbox) -> LastNumbers {
@@ -66,10 +79,7 @@ pub fn last_numbers(box: Mailbox) -> LastNumbers {
     }
   }
 
-  names = box.room.list_names(folder_path(box)) catch io.Error { reason: :missing, .. } {
-    return LastNumbers {}
-  }
-
+  names = list_names(box)
   var published: Size = 0, pending: Size = 0
   for name in names {
     published = max(published, parse_batch(name)?.through else 0)
@@ -126,21 +136,22 @@ pub fn History.stage(self, box: Mailbox, through: Size) -> Staged {
       }
   }
 
-  last_run = batches(@folder.list_names()).map(batch => batch.run).max() else 0
+  last_run = @folder.list_names().filter_map(name => parse_batch(name)?.run).max() else 0
   run = Size.of(last_run + 1) else fail box.room.error(folder_path(box), :too_large)
   name = Batch { run, through }.file_name()
+  pending_name = name + pending_suffix
 
   draft = box.room.create_new(draft_path(box), replacing: box.path())
   box.room.sync()
-  pending = @folder.create_new(name + pending_suffix, replacing: box.path(), replacing_in: box.room)
+  pending = @folder.create_new(pending_name, replacing: box.path(), replacing_in: box.room)
   @folder.sync()
-  Staged { draft, pending, path: "{folder_path(box)}/{name}" }
+  Staged { draft, pending, pending_name, path: "{folder_path(box)}/{name}" }
 }
 
-// This asks the open folder, which can still be published in if it has been renamed.
-pub fn History.has_pending(self, staged: Staged) -> Bool {
-  name = "{last_name(staged.path)}{pending_suffix}"
-  @folder.stat(name) is some(named) and named.is_same_file(staged.pending.stat())
+// Whether the run's pending file is still where it was made. This asks the open folder, which can
+// still be published in if it has been renamed.
+pub fn History.still_holds(self, staged: Staged) -> Bool {
+  @folder.stat(staged.pending_name) is some(named) and named.is_same_file(staged.pending.stat())
 }
 
 // Publishes the pending file if the draft has replaced the mailbox, and otherwise discards both.
@@ -190,7 +201,7 @@ pub fn History.settle(self, box: Mailbox) {
     for done, name in pending_names {
       invariant every i in 0..done { io.Folder.rename_new(@folder, pending_names[i]) returned _ }
 
-      @folder.rename_new(name, name.trim_suffix(pending_suffix), durable: false)
+      @folder.rename_new(name, once_published(name), durable: false)
     }
 
     @folder.sync()

@@ -3,7 +3,7 @@
 // Only a compaction's swap moves messages from the mailbox to the history. So this keeps no
 // compaction out, and instead starts again if one got in the way.
 import io
-import ./history { pending_suffix }
+import ./history
 import ./mailbox { Mailbox, Snapshot }
 
 // `paths` has the history files and the mailbox. `skipped` has what's in the history folder under a
@@ -27,7 +27,7 @@ pub fn open(box: Mailbox) -> View {
 // Returns none if a compaction got in the way.
 fn try_open(box: Mailbox) -> View? {
   // No swap came between opening the mailbox and its last look at the history.
-  claim before history.list_paths(_) {
+  claim before history.list(_) {
     Mailbox.snapshot returned _ and Mailbox.is_current never called
   }
 
@@ -40,33 +40,28 @@ fn try_open(box: Mailbox) -> View? {
   }
 
   snapshot = box.snapshot()
-  listed = history.list_paths(box)
-  pending = try open_committed(box, listed)
+  listed = history.list(box)
+  pending = try open_committed(box, listed.pending)
 
   // A listing can miss a file that's published during it, but two listings can't both.
-  if history.list_paths(box) != listed or not box.is_current(snapshot.file) { return none }
+  if history.list(box) != listed or not box.is_current(snapshot.file) { return none }
 
-  published = listed.filter(path => history.is_batch(path) and not path.ends_with(pending_suffix))
-  skipped = listed.filter(path => not history.is_batch(path))
-  paths = published + pending.keys() + [box.path()]
-  View { box, paths, skipped, mailbox: snapshot, pending }
+  paths = listed.published + pending.keys() + [box.path()]
+  View { box, paths, skipped: listed.stray, mailbox: snapshot, pending }
 }
 
 // Opens the pending files of runs that have swapped. Returns none if a compaction got in the way.
-fn open_committed(box: Mailbox, listed: [Text]) -> Map<Text, Snapshot>? {
+fn open_committed(box: Mailbox, pending_paths: [Text]) -> Map<Text, Snapshot>? {
   var committed = Map<Text, Snapshot>()
 
   // A run publishes all that was committed before it makes its draft.
   if has_draft(box) { return committed }
 
-  for path in listed {
-    if not history.is_batch(path) or not path.ends_with(pending_suffix) { continue }
+  for path in pending_paths {
     pending = try open_if_committed(box, path)
 
     // On some disks a file has both names as it's published.
-    if not box.has_file(path.trim_suffix(pending_suffix), pending.file) {
-      committed[path] = pending
-    }
+    if not box.has_file(history.once_published(path), pending.file) { committed[path] = pending }
   }
 
   committed
