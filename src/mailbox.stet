@@ -19,7 +19,8 @@ pub type Department = Name where it.size <= 248, "must be at most 248 bytes"
 // `wait` is how long to wait for each lock.
 pub data Mailbox { room: io.Folder, department: Department, wait: Duration }
 
-// A mailbox as it was between two turns. It can still be read after the file has been replaced.
+// An open mailbox or history file, as far as a size that it had while nobody was writing to it. It
+// can still be read after the file has been renamed or replaced.
 pub data Snapshot { file: io.File, size: Size }
 
 // What a pass over a whole snapshot found, and a checksum of the bytes that it read.

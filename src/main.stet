@@ -54,6 +54,9 @@ CompactOptions is cli.Cli
 LogOptions is cli.Cli { from as "--from DATE", to as "--to DATE" }
 Options is cli.Cli { room as "--room FOLDER", command as "COMMAND" }
 
+// Lookups open the room only to read, so that it refuses any change.
+type Access = to_read | to_edit
+
 const exit_failed: u8 = 1
 const exit_not_waiting: u8 = 3
 const exit_no_record: u8 = 3
@@ -95,36 +98,38 @@ fn compact(box: Mailbox, options: CompactOptions) {
   display.warn_of_unreadable(box.path(), report.kept.unreadable_bytes)
 }
 
-fn Options.open(self, department: Department) -> Mailbox {
-  room = io.Folder.open_to_edit(@room?.path() else ".")
-  Mailbox { room, department, wait: @wait else forever }
-}
+fn Options.open(self, department: Department, access: Access) -> Mailbox {
+  path = @room?.path() else "."
+  room = match access {
+    :to_read => io.Folder.open_to_read(path)
+    :to_edit => io.Folder.open_to_edit(path)
+  }
 
-fn Options.open_to_read(self, department: Department) -> Mailbox {
-  room = io.Folder.open_to_read(@room?.path() else ".")
   Mailbox { room, department, wait: @wait else forever }
 }
 
 fn run(options: Options) {
   match options.command {
     :deliver(department, parcel) => {
-      acknowledge(delivery.deliver(options.open(department), parcel, io.read_stdin()))
+      acknowledge(delivery.deliver(options.open(department, :to_edit), parcel, io.read_stdin()))
     }
     :remind(department, parcel) => {
-      acknowledge(delivery.remind(options.open(department), parcel, io.read_stdin()))
+      acknowledge(delivery.remind(options.open(department, :to_edit), parcel, io.read_stdin()))
     }
     :collect(department, parcel, choices) => {
-      acknowledge(delivery.collect(options.open(department), parcel, parse_collector(choices.name)))
+      box = options.open(department, :to_edit)
+      acknowledge(delivery.collect(box, parcel, parse_collector(choices.name)))
     }
-    :list(department) => list(options.open(department))
-    :compact(department, choices) => compact(options.open(department), choices)
+    :list(department) => list(options.open(department, :to_edit))
+    :compact(department, choices) => compact(options.open(department, :to_edit), choices)
     :read(department, reader) => {
-      box = options.open(department)
+      box = options.open(department, :to_edit)
       display.warn_of_unreadable(box.path(), readers.print_unread(box, reader))
     }
-    :trace(department, parcel) => lookup.print_trace(options.open_to_read(department), parcel)
+    :trace(department, parcel) => lookup.print_trace(options.open(department, :to_read), parcel)
     :log(department, days) => {
-      lookup.print_log(options.open_to_read(department), Period { from: days.from, to: days.to })
+      period = Period { from: days.from, to: days.to }
+      lookup.print_log(options.open(department, :to_read), period)
     }
   }
 }

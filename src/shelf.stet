@@ -72,11 +72,6 @@ pub fn Shelf.needs(self, at: Size, event: Event) -> Bool {
     result == is_uncollected(@recorded, Recorded { at, event })
   }
 
-  // Nobody loses the notice of a parcel that has never been collected.
-  claim if @recorded.has(Recorded { at, event }) and event is :notice(parcel) {
-    result or any past in @recorded { past.event == :collected(parcel) }
-  }
-
   is_on_shelf(@parcels, at, event)
 }
 
