@@ -1,110 +1,91 @@
 # mailroom
 
-Keeps each department's parcel notices in one mbox file, and moves those of collected parcels to a
-history folder while deliveries go on. It's for Linux, on a local disk.
+A company's mailroom tells each department of its parcels by adding notices to that department's
+mailbox file. This tool delivers those notices and marks parcels as collected. It also *compacts* a
+mailbox, which moves the collected parcels' messages to a history folder while deliveries go on, so
+that the file doesn't grow forever. It runs on Linux, with its files on a local disk.
 
-Build it with `stet release -o out/mailroom`, and put out/ on your PATH. Then, in an empty folder:
+## Getting started
+
+Build it with `stet release -o out/mailroom`, and put out/ on your PATH. The mailboxes are kept in a
+folder called the *room*. Run these in an empty folder:
 
     echo 'From Acme Ltd, on shelf 4' | mailroom deliver sales P-17
     echo 'A long tube' | mailroom deliver sales P-18
     echo 'Please fetch it by Friday' | mailroom remind sales P-18
     mailroom read sales ann       # prints what's new to ann, and keeps her place
     mailroom collect sales P-17
-    mailroom list sales           # the parcels that are still waiting
+    mailroom list sales           # lists the parcels that are still waiting
     mailroom compact sales
 
-The last one prints this, with a `caught up:` line too if messages arrived as it ran:
+The compaction keeps P-18 and retires P-17. Its report looks like this, though the sizes can differ
+by a few bytes, and it has a `caught up:` line too if messages arrived as it ran:
 
     kept: 1 notice, 1 reminder, 0 marks (427 bytes)
     retired: 1 notice, 0 reminders, 1 mark (413 bytes)
     history: history/sales/000001-through-4.mbox
 
-If it retires something and nothing is left, the mailbox becomes a file of 0 bytes, and the report
-ends with `emptied: sales.mbox`. So `find . -maxdepth 1 -name '*.mbox' -size +0` shows who has
-something to look at. A mailbox that holds only an earlier "This mailbox was compacted" has nothing
-to retire, so it stays as it is until its next parcel is retired.
+If a compaction retires something and nothing is left, the mailbox becomes a file of 0 bytes, and the
+report ends with `emptied: sales.mbox`. So `find . -maxdepth 1 -name '*.mbox' -size +0` shows who has
+something to look at. If something is left, the compaction adds a *record* of its own, "This mailbox
+was compacted", which readers aren't shown.
 
-`--room FOLDER` uses another folder, and `--wait 30s` limits each wait for a lock. The exit code is
-1 for a failure, 2 for a wrong command line, 3 if the parcel isn't waiting (for `trace`, if there's no
-record of it), and 75 if a wait ran out. It's 101 or 141 if output was lost, and then a message may
-have been stored all the same.
+You can record who took a parcel, and look up what became of it. In the same folder, run:
 
-## What became of a parcel
+    mailroom collect sales P-18 --by 'front desk'
+    mailroom trace sales P-18     # prints its messages, and whether it's waiting
+    mailroom log sales --from "$(date -u -d '7 days ago' +%F)"
 
-    mailroom collect sales P-18 --by 'front desk'   # records who took it
-    mailroom trace sales P-18                       # its messages, and whether it's waiting
-    mailroom log sales --from 2027-01-05 --to 2027-01-31
+The log has a line for each collection, with your own times in place of these:
 
-`log` prints a line for each mark. Either date may be left out. They're days in UTC, both are
-included, and they go by the time of collection.
+    P-17 since 2027-01-08T09:00:00Z, 0 reminders, collected 2027-01-08T09:02:00Z
+    P-18 since 2027-01-08T09:01:00Z, 1 reminder, collected 2027-01-08T09:05:00Z by front desk
 
-    P-18 since 2027-01-04T09:00:00Z, 1 reminder, collected 2027-01-05T23:59:59Z by front desk
+`--from` and `--to` are both optional. Each takes a day in UTC, such as 2027-01-08, includes that day,
+and goes by the time of collection. The two *lookups*, `trace` and `log`, search both the history and
+the mailbox, and print in order of message number. They need only permission to read, and are right
+even during a compaction.
 
-Both lookups search the history and the mailbox, and print in order of number. They need only
-permission to read, are right during a compaction or after a killed one, and hold nobody up as they
-search or print. They have two limits:
-- **Archived files aren't searched.** They count again once they're back under their own names. A file
-  with any other name, such as a compressed copy, is skipped with a warning.
-- **After a mailbox is restored from a backup,** messages may show twice or out of order.
+With any command, `--room FOLDER` uses another folder, and `--wait 30s` limits each wait for a lock.
 
-On ten years of daily files (3,653 files, 5.1 million messages, 1 GB), `trace` took 1.1 s and `log`
-3.7 s, each in about 2 MB of memory. As with `list`, memory grows with the parcels that were waiting
-at one time: `log` took 39 MB for 200,000.
-
-## Files
-
-| Path | What it holds |
+| Exit code | Meaning |
 |-|-|
-| sales.mbox | The mailbox. Each message has a checksum, so open it read-only in a mail program. |
-| history/sales/ | An mbox file for each compaction. You may archive or delete old ones, as shown below. Keep the newest, since its name gives the last number if the mailbox is damaged. |
-| readers/sales/ann/place | The number of the last message that ann was shown. |
-| .sales.last | The latest compaction's record, once one has kept nothing. It gives an empty mailbox's last number, even if all the history is archived, so back it up and move it with the mailbox. |
-| .sales.lock/ | An empty folder, which a compaction locks. It stays, and never goes stale. |
-| .sales.draft, history/sales/\*-through-\*.mbox.pending | A compaction's work. After a crash, leave them for the next one to settle. |
-| .sales.next, .sales.edit | A new .sales.last as it's written, and a mailbox's copy as it's repaired. If one is left behind, it's ignored and later replaced. |
+| 1 | The command failed. |
+| 2 | The command line was wrong. |
+| 3 | The parcel isn't waiting, or `trace` found no record of it. |
+| 75 | A wait ran out. |
+| 101 or 141 | Output was lost. A message may have been stored all the same. |
 
-If several users share a room, give it a setgid group, and have them all use umask 002 or 007.
-Otherwise the folders that one of them makes may shut the others out.
+## Looking after a room
 
-A compaction keeps the mailbox's group and mode, and gives them to its history file and .sales.last.
-If it can't, as when you aren't in that group and the room isn't setgid, it exits with 1 and leaves
-them all as they were. Root or a member of the group can then compact. Unless that's root, the new
-files are theirs, so a former owner has only the access that the group or everyone has.
+| Path | What it is |
+|-|-|
+| sales.mbox | This is the mailbox, in mboxrd format. Each message has a checksum, so open it read-only in a mail program. |
+| history/sales/ | This has an mbox file for each compaction. You may archive or delete old ones, but keep the newest, since its name gives the last message number. |
+| readers/sales/ann/place | This has the number of the last message that ann was shown. |
+| .sales.last | This gives an empty mailbox's last number, even if all its history is archived. Back it up and move it with the mailbox. |
+| .sales.lock/ | A compaction locks this empty folder. It stays, and never goes stale. |
+| .sales.draft, history/sales/\*.mbox.pending | These are a compaction's work. After a crash, leave them for the next one to settle. |
+| .sales.next, .sales.edit | These are a new .sales.last and a mailbox under repair. One that's left behind is ignored, and later replaced. |
 
-## How a compaction works
+### Sharing a room
 
-Writers only append, under the mailbox's `flock`. A compaction sorts the file into a draft and a
-history file without that lock. Then it locks, copies the last arrivals and marks, and renames the
-draft over the mailbox. A writer that was waiting may still hold the old file. So once it has a lock,
-it checks that the name still leads to that file, and otherwise starts again. **Any other program
-that appends has to make the same check,** so have scripts call `mailroom deliver`.
+Give a shared room a setgid group, and have all its users set umask 002 or 007. Otherwise the folders
+that one of them makes may shut the others out.
 
-Compacting 1 GB (5.4 million messages, all retired) took 3.6 s and 15 MB of memory. The 3,400
-deliveries made meanwhile typically took 1 ms, and the slowest in three runs took 0.3 s.
+A compaction gives its new files the mailbox's group and mode. If it can't, as when you aren't in that
+group and the room isn't setgid, it exits with 1 and leaves the old files as they were. Root or a
+member of the group can then compact. A member becomes the new files' owner, so a former owner has
+only the access that the group or everyone has.
 
-Text that isn't an intact message, such as half a delivery after a power cut, gets a warning and
-stays in the mailbox. Once you've looked at it, `mailroom compact sales --retire-unreadable` moves it
-to the history.
+### Repairing a mailbox
 
-## Numbers
+Text that isn't an intact message, such as half a delivery after a power cut, is called *unreadable*.
+It gets a warning, and stays in the mailbox until you repair it, or move it to the history with
+`mailroom compact sales --retire-unreadable`.
 
-A new message's number is above those that the mailbox, an intact .sales.last and the history files'
-names give, even after a restore from a backup. It skips further ahead after unreadable text. Ten years
-of daily history files add about 3 ms to a delivery. Someone who may not read .sales.last or the
-history folder can still deliver to a mailbox that ends in an intact message. Their numbers then go by
-what they can read.
-
-If the mailbox is empty, .sales.last is damaged and no history file gives a number, `deliver` stores
-nothing and exits with 1. To go on, restore the latest .sales.last or put back the newest history file.
-If you have neither, make an empty history file whose name has a number as high as any that was used
-(see `cat .sales.last readers/sales/*/place`), as in this one for 5000:
-
-    mkdir -p history/sales
-    touch history/sales/000001-through-5000.mbox
-
-## Repairing a mailbox
-
-Never open the mailbox itself in an editor. Run this in the room, and edit the copy that it opens:
+Never open the mailbox itself in an editor. Run this in the room, and edit the copy that it opens,
+keeping the messages in their order:
 
     mkdir -p .sales.lock
     flock .sales.lock flock sales.mbox sh -ec '
@@ -116,17 +97,16 @@ Never open the mailbox itself in an editor. Run this in the room, and edit the c
       mv .sales.edit sales.mbox
       sync .'
 
-Save as often as you like. Other commands wait until the editor exits. Those that write then reach the
-repaired mailbox, which has the old one's group and permissions, and a `list` or a `read` that was
-waiting still shows the old one. If a step before the `mv` fails, or the editor does (`:cq` in Vim),
-the mailbox stays as it was.
-- Run it as root or as a member of the mailbox's group. A member becomes the file's owner, so if its
-  owner isn't a member, run it as root.
-- Keep the messages in their order.
+Run it as root, or as a member of the mailbox's group if its owner is one too, since a member becomes
+the file's owner. Save as often as you like. Other commands wait until the editor exits. Those that
+write then reach the repaired mailbox, which keeps its group and permissions. A `list` or a `read`
+that was waiting still shows the old one. If the editor fails (`:cq` in Vim), or any step before the
+`mv` does, the mailbox stays as it was.
 
-## Archiving the history
+### Archiving the history
 
-This moves all but the newest history file to a new folder, which you may put anywhere:
+This moves all but the newest history file to a new folder, which you may put anywhere. It takes turns
+with compactions, and deliveries go on.
 
     mkdir -p .sales.lock
     flock .sales.lock sh -ec '
@@ -137,20 +117,34 @@ This moves all but the newest history file to a new folder, which you may put an
       for name in $old; do rm "history/sales/$name"; done
       echo "$archive"'
 
-It takes turns with compactions, and deliveries go on. **Never remove a compaction's `.pending` file,**
-as `rm history/sales/*` would. If that happens before the run has the lock for its swap, it fails and
-leaves the mailbox as it was. From then on, or if the run was killed after its swap, the file is the
-only copy of what was retired, and nothing warns that it's gone.
+**Never remove a compaction's `.pending` file,** as `rm history/sales/*` would. It may be the only copy
+of what was retired. A run notices that it's gone only until it takes the lock to replace the mailbox.
+
+### Raising the message number
+
+Messages are numbered within a department, and readers keep their places by number. A new number is
+above those that the mailbox's end, .sales.last and the history files' names give. If the mailbox is
+empty, .sales.last is damaged and no history file gives a number, `deliver` stores nothing and exits
+with 1. To go on, restore the latest .sales.last or put back the newest history file.
+
+If you have neither, or need to raise the number for another reason, make an empty history file whose
+name has a number as high as any that was used (see `cat .sales.last readers/sales/*/place`). After
+this one, numbers are above 5000:
+
+    mkdir -p history/sales
+    touch history/sales/000001-through-5000.mbox
 
 ## Limits
 
+- **A delivery reads only the mailbox's last message and its last 8 KiB.** If a repair leaves a higher
+  number further back, and no other file shows it, it's missed until a compaction next retires
+  something. Keep the messages in order as you repair, or raise the number as shown above.
 - **Numbers that no file shows any more are used again,** and readers who had passed them miss those
   notices. That can follow deleting a mailbox's last message, even a damaged one, restoring a backup
   that lacks messages since the last compaction, or an empty mailbox losing both .sales.last and its
-  history. Remove the readers' places afterward, or raise the number as Numbers shows.
-- **A delivery reads only the mailbox's last message and its last 8 KiB.** If a repair leaves a higher
-  number further back, and no other file shows it, it's missed until a compaction next retires
-  something. Keep the messages in order as you repair, or raise the number as Numbers shows.
+  history. Remove the readers' places afterward, or raise the number.
+- **Someone who may not read .sales.last or the history gets numbers that go by what they can read.**
+  They can still deliver to a mailbox that ends in an intact message. Let them read both.
 - **A reader isn't shown a notice that's repaired after they've read past it.** `list` and `trace` show
   it, and removing their place shows them the whole mailbox again.
 - **`read` moves the place once its output is written,** even into a pipe that's never read, as with
@@ -159,104 +153,91 @@ only copy of what was retired, and nothing warns that it's gone.
   mailbox. A mail program damages a notice just by adding `Status: RO`. So repair such text first.
 - **A damaged line break at a message's end hides the next message too,** which then counts as
   unreadable text. Put the line break back, by the repair above.
-- **Missing history looks like no history.** If a file is archived, or cut between two messages, `log`
-  and `trace` leave its messages out with no warning. Put it back, or restore it.
+- **Missing history looks like no history.** If a file is archived, or cut between two messages, the
+  lookups leave its messages out with no warning. Put it back under its own name, since one with any
+  other name, such as a compressed copy, is skipped with a warning.
+- **After a mailbox is restored from a backup, the lookups may show messages twice or out of order.**
+  To avoid that, use the history from the same backup, keep the newer files elsewhere, and raise the
+  number.
 - **An archived `.pending` file may be the only copy or a duplicate,** and its name doesn't say which.
   Archiving as above never takes one. If you have one, put it back only if `trace` lacks its messages,
-  and without that ending. A duplicate doubles lines in `log`, as a restored mailbox does.
+  and without that ending. A duplicate doubles lines in `log`.
 - **A copy of a room without its dot files can double messages,** and lacks .sales.last. Copy with
   `cp -a room/. copy`, and not `room/*`.
-- **Another program's append is lost** if it opened the mailbox before a swap, even if it takes the
-  lock. Have it call `mailroom deliver`.
+- **Another program's append is lost** if it opened the mailbox before a compaction replaced it, even
+  if it takes the lock. Have it call `mailroom deliver`.
 - **On a file system that lacks `RENAME_NOREPLACE`, a killed compaction can stop all later ones,** which
   say that a history file "already exists". Nothing is lost. If `ls -i` shows that this file and its
   `.pending` name are the same file, remove the `.pending` name. That's the one time to remove it.
 
 ## What's proved, and what's tested
 
-Here, a message is an intact one. A damaged notice is just unreadable text, even if its parcel is still
-waiting. A compaction's *snapshot* is the mailbox as the run found it, its *draft* is the new mailbox,
-and its *record* is the message "This mailbox was compacted".
+A proof covers every input, but these assume that nothing writes over a mailbox's bytes during a
+command. Those about writing cover which calls are made and in what order, and not another program
+moving a file meanwhile. Here a *message* is an intact one, so a damaged notice is just unreadable text.
 
-All the proofs have these limits:
-- They assume that nothing writes over a mailbox's bytes during a command.
-- Those about writing cover which calls are made, with what, and in what order. They don't cover
-  another program moving or removing a file meanwhile.
-- That a command acts on the department, label, reader and options that you typed is only tested. So
-  is what it prints, including `list` and a report's counts, except as Names says below.
+These things are proved:
+- **No body can split a message.** One that's dated in the years 0 to 9999 reads back exactly, and if
+  it's appended after a whole line, it's found as just one more. A scan from the start of a line passes
+  over no message, and makes none up.
+- **An acknowledged message has been appended and synced.** A notice's or a reminder's body is exactly
+  what was given.
+- **A compaction keeps exactly the waiting parcels' notices and reminders** of the mailbox that it
+  found, and unreadable text unless that's to be retired. It writes the rest to the history file. Each
+  is copied whole, once and in order, with no lock on the mailbox.
+- **A message that arrives during a compaction is copied to the new mailbox.** That file and the
+  history file are synced before the old mailbox is replaced, which happens under its lock.
+- **A mailbox is emptied only if no parcel is waiting,** no notice, reminder or mark has arrived, and
+  .sales.last has been saved. A run that succeeds counts as emptied just if it did that.
+- **After a crash, the next compaction discards or publishes each `.pending` file that it
+  recognizes,** going by whether .sales.draft was left. It touches no history file whose name no
+  compaction gives.
+- **A read picks exactly the messages above the reader's place,** each once and in order, if the
+  mailbox's numbers rise. It leaves out compactions' own records, and moves the place only once its
+  output is written.
+- **A new number is above those that were read from .sales.last and the history's names.** If the
+  mailbox's numbers rise, it's above all of those too, and a compaction's record has a number as high
+  as any in the mailbox that it found.
+- **A collector's name reads back exactly,** and no mark puts an ASCII control character inside its
+  line of the log.
+- **A lookup changes no file, and holds no lock as it searches and prints.** In each stretch of a file
+  that it searches, it picks exactly the matching messages, each once and in order.
 
-Proved:
-- **Messages.** Whatever its label and body are, a stored message has exactly one separator. If it's
-  dated in the years 0 to 9999, it reads back exactly, and once it's appended after a whole line, it's
-  found as one more message and the earlier ones are found as before. Appending after half a line is
-  only tested.
-- **Scans.** A scan of a file covers each byte once and in order. If it begins at the start of a line,
-  it passes over no message and makes none up.
-- **Deliveries.** The message that's acknowledged was appended and synced, and a notice's or a
-  reminder's body is exactly what was given. If the mailbox's numbers rise, its number is above them
-  all. That it's the right kind of message is only tested, and so is refusing a parcel that isn't
-  waiting.
-- **Copying.** A compaction writes each message or unreadable text whole, once and in order, to the
-  draft or the history file. The draft gets exactly the notices and reminders with no later mark for
-  their parcel in the snapshot, and unreadable text unless that's to be retired. The mailbox isn't
-  locked as it's copied, and the snapshot never ends in a delivery that's still being written. That a
-  long arrival is also copied without the lock is only tested.
-- **The swap.** The draft replaces the mailbox under the old file's lock, after the history file is
-  synced. By then, all that has arrived since the snapshot has been copied to the draft and synced,
-  except a line break that ends the snapshot's half line. The history file was seen to be still in its
-  folder once the run had that lock. That a waiting writer then moves to the new file is only tested.
-- **Permissions.** Before the draft or a new .sales.last takes its place, it's seen to have the group
-  and the mode that the mailbox has under the swap's lock. So is the history file, before the swap.
-  That's checked on every run. That a run which fails the check changes nothing is only tested.
-- **Emptying.** The draft is cut to 0 bytes only if every notice and reminder in the snapshot has a
-  later mark, no notice, reminder or mark has arrived since, and the run's record is synced beside the
-  mailbox. The cut is synced before the swap, and a run that succeeds counts as emptied just if it
-  made that cut. That it does so whenever nothing is left, and that unreadable text prevents it unless
-  it's retired, are only tested.
-- **After a crash.** If a draft was left, the next compaction removes the `.pending` files, then the
-  draft, and nothing else. If not, it syncs the swap and gives them all their final names. It touches
-  no file there whose name no compaction gives. That it knows each name that one does give, and that
-  these steps keep each message exactly once, are only tested.
-- **Readers.** If the mailbox's numbers rise, a read picks exactly the messages above the reader's
-  place, other than compactions' records, each once and in order. It saves the highest number as the
-  new place, after the output is written and the mailbox is synced. Which places are refused as too
-  high is only tested.
-- **Names.** The name that `collect` puts in a mark's body reads back exactly, and a mark without one
-  reads back as none. Whatever its body is, a mark's line of the log has no ASCII control character
-  but the line break that ends it. Refusing a bad name is only tested.
-- **Lookups.** They change no file, and hold no lock once they've begun to search and print. In each
-  stretch of a file that they search, they pick exactly the messages with the label, or the marks in
-  the period, each once and in the file's order. They open the mailbox, list the history, and then
-  check that the mailbox hasn't been replaced. That they search all the right files, merge them by
-  number, and find each message exactly once beside a compaction is only tested.
-- **Numbers.** If a mailbox's numbers rise, they still do once a message is appended after a whole
-  line, and a compaction's record has a number as high as any in its snapshot. A new message's number
-  is also above those that were read from .sales.last and the history files' names. Reading those
-  correctly, and when a delivery does without them, are only tested. So are that numbers rise across a
-  compaction, even one that empties the mailbox, and that a damaged message's number isn't used again.
+Some rules are checked on every run. Each message has to match its checksum, and a compaction's two
+passes have to read bytes with the same checksum. Just before it replaces the mailbox, it checks that
+nothing else has, that its history file is still there, and that the new files have the mailbox's group
+and mode.
 
-Tested:
-- The files' bytes, the reports, the lookups and the readers' places, against a plain model on
-  generated commands.
-- Numbers and readers' places, on generated commands with torn and damaged messages in between.
-- The same, for each mix of a mailbox, .sales.last and history that are behind, ahead, damaged or denied.
-- The order of a lookup's messages, once damaged ones have been repaired.
-- Deliveries, marks, reads and lookups that overlap a compaction, with a pause at each file operation.
-- An emptying that's overlapped or stopped at each step, and its numbers and readers' places once the
-  history is archived.
-- A torn end or an edit during a compaction, and its history file or folder being removed, replaced or
-  renamed at each step before the swap.
-- A kill, a power cut or a failing disk at each step of a delivery or a compaction, in simulation.
-- The built program, with a waiter that holds the replaced file, a crowd of writers beside
-  compactions that are killed, and a mailbox of over 100 MB.
-- The built lookups, on ten years of files with 64 descriptors, with output that nobody reads, and
-  beside compactions that are killed. Their memory was only measured by hand.
-- The commands above for repairing a mailbox, with editors that save in four ways, as others wait.
-  Those for archiving, beside a compaction that's held up and ones that are killed.
-- The group and the mode of each file and folder in a shared room. Compactions by an owner, a member
-  and an outsider, and a chmod or a chgrp at each step, in simulation. No test of the built program
-  runs as a second user.
+These things are only tested:
+- A command acts on what you typed, refuses a bad name or a parcel that isn't waiting, and prints the
+  right lines and counts. Generated commands are compared with a plain model.
+- A writer that was waiting moves to the new mailbox, and a long arrival is copied without the lock.
+  The tests pause a command before each of its file operations, and run others meanwhile.
+- Each message is kept exactly once through a kill, a power cut or a failing disk, which are simulated
+  at each step. A delivery after half a line is intact, and a compaction recognizes its own files.
+- A mailbox is emptied whenever nothing is left, and not while it keeps unreadable text.
+- Numbers and readers' places outlast compactions, damage and archiving, and a place that's too high is
+  refused. The numbers in .sales.last and the history's names are read correctly. The tests try each
+  mix of those and a mailbox that are behind, ahead, damaged or denied.
+- A lookup searches the right files, merges them by number, and finds each message once beside a
+  compaction.
+- A compaction that can't keep the group and the mode changes nothing. Other users are only simulated.
+- The built program works in a crowd of writers and killed compactions, on a mailbox of over 100 MB,
+  and on ten years of history. This page's examples run as they're printed.
 
-Checked at run time: each message's checksum, that a compaction's two passes read bytes with the same
-checksum, and just before the swap, that nothing else has replaced the mailbox, that the history file
-is still there, and that the new files have the mailbox's group and mode.
+`stet prove --thorough` runs the proofs, and `stet test --thorough --scripts` runs the tests.
+
+## How it works
+
+Writers only append, under the mailbox's `flock`. A compaction sorts the file into a draft and a
+history file without that lock. Then it locks, copies the last arrivals, and renames the draft over the
+mailbox, which is called the *swap*. A writer that was waiting may still hold the old file. So once it
+has a lock, it checks that the name still leads to that file, and otherwise starts again.
+
+Compacting 1 GB (5.4 million messages) took 3.6 s and 15 MB of memory. Deliveries meanwhile typically
+took 1 ms, and at most 0.3 s. On ten years of daily history (3,653 files, 1 GB), `trace` took 1.1 s and
+`log` 3.7 s, each in about 2 MB, and a delivery took 3 ms longer. The memory of `list` and `log` grows
+with the parcels that were waiting at one time, to 39 MB for a log of 200,000.
+
+Each module in src/ says at its top what it's for. The tests beside them are grouped by subject, with
+their shared helpers in scene.tests and pausing.tests. NOTES.md has the rules that a change must keep.

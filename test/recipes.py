@@ -10,14 +10,14 @@ import textwrap
 import time
 from pathlib import Path
 
-from program import run, start
+from program import PROGRAM, run, start
 
 README = (Path(__file__).resolve().parent.parent / "README.md").read_text()
 
 
 def recipe(pattern):
     blocks = re.findall(r"(?:^    .*\n)+", README, re.MULTILINE)
-    [block] = [block for block in blocks if "flock" in block and re.search(pattern, block)]
+    [block] = [block for block in blocks if re.search(pattern, block)]
     return textwrap.dedent(block)
 
 
@@ -29,6 +29,28 @@ def enter_new_room(name):
 
 def waiting():
     return sorted(line.split()[0] for line in run("list", "sales").splitlines())
+
+
+def without_times_or_sizes(text):
+    """A message's size depends on how many digits its time has."""
+    return re.sub(r"\d{4}-\d\d-\d\dT[\d:]{8}Z|\d+(?= bytes)", "?", text)
+
+
+def examples_print_what_is_shown():
+    enter_new_room("examples")
+    tools = Path("..").resolve()
+    (tools / "mailroom").symlink_to(PROGRAM)
+
+    def shell(pattern):
+        env = {"PATH": f"{tools}:{os.environ['PATH']}"}
+        return subprocess.check_output(["sh", "-ec", recipe(pattern)], env=env, text=True)
+
+    for commands, sample in [("mailroom deliver", "^ *kept:"), ("mailroom log", "P-17 since")]:
+        printed = without_times_or_sizes(shell(commands))
+        assert printed.endswith(without_times_or_sizes(recipe(sample))), printed
+
+    shell("touch")
+    assert run("deliver", "sales", "A") == "#5001 Parcel A has arrived\n"
 
 
 def start_repair(edit):
@@ -153,6 +175,7 @@ def archiving_loses_nothing_beside_killed_compactions():
 
 
 TOP = Path.cwd()
+examples_print_what_is_shown()
 for count in range(3):
     for saves in itertools.product(SAVES, repeat=count):
         everyone_waits_for_a_repair(saves, exit_code=0)
